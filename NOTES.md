@@ -1,0 +1,26 @@
+# Notes
+
+## Open questions about the spec
+- **Does a blob carry on across the tile's edge?** Here it does. Fabric repeats the tile, so the
+  left edge touches the right one, and the top touches the bottom. A blob that an edge cuts is still
+  one blob, with one area and one path, so a tile seen alone may show a piece of it that's under the
+  minimum.
+- **Which small blob merges first?** The order changes the picture. Here the smallest goes first, and
+  of two that are as small, the lower number.
+- **Are the weights met before or after merging?** Before. Merging then moves the shares, a little
+  with a small minimum and a lot with a large one, so the report gives both.
+
+## Rules that must always hold
+1. Every noise value gets a band from 0 to 3, and a higher value never gets a lower band.
+2. Every pixel belongs to exactly one blob, and the picture shows it in that blob's color.
+3. There are no specks: every blob is at least the minimum area, unless the whole tile is smaller.
+4. No two touching blobs share a color.
+5. A merged blob goes to its largest neighbour, and a tie goes to the lowest blob number.
+6. The same seed and options always give the same file.
+7. The report tells the truth about the picture.
+
+## Other rules
+- Pixels touch along a side, and not at a corner.
+- Blobs are numbered from 0, in the reading order of their first pixels.
+- When a merge makes two blobs of one color touch, they become one, which keeps the number of the
+  neighbour that was merged into.
