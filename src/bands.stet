@@ -1,0 +1,59 @@
+// Cuts a field of noise into four bands, one for each color.
+import sorted
+
+pub const band_count = 4
+
+pub type Band = Int where 0 <= it <= 3
+
+// How much of each band is wanted. Only the proportions matter.
+pub data Weights { of_band: [F64; 4] } where are_weights(of_band)
+
+pub fn are_weights(amounts: [F64; 4]) -> Bool {
+  amounts.all(amount => amount >= 0.0) and 0.0 < amounts.sum() < F64.infinity()
+}
+
+// Returns the part of the tile, from 0 to 1, that the band should cover.
+pub fn Weights.share(self, band: Band) -> F64 { @of_band[band] / @of_band.sum() }
+
+// The values at which bands 1, 2 and 3 begin.
+pub type Cuts = [F64; 3]
+
+pub fn band_of(value: F64, cuts: Cuts) -> Band {
+  claim never panics  // So the result always is a Band, even for NaN or for cuts out of order.
+
+  Int(value >= cuts[0]) + Int(value >= cuts[1]) + Int(value >= cuts[2])
+}
+
+pub proof fn a_higher_value_never_gets_a_lower_band(low: F64, high: F64, cuts: Cuts) {
+  require low <= high
+
+  claim band_of(low, cuts) <= band_of(high, cuts)
+}
+
+// Places the cuts by rank, since noise is too unevenly spread for fixed ones to meet the weights.
+fn choose_cuts(field: [F64], weights: Weights) -> Cuts {
+  var values = copy field, cuts = [F64.infinity(); 3]
+  for index in 0..cuts.size {
+    share_below = weights.of_band[..index + 1].sum() / weights.of_band.sum()
+    rank = (share_below * F64(values.size)).round().to_int() else panic("a share is from 0 to 1")
+    if rank < values.size {
+      sorted.select_nth(edit values, rank, (a, b) => a < b)
+      cuts[index] = values[rank]
+    }
+  }
+
+  cuts
+}
+
+// Returns the band of each value, so that each band gets its share of them.
+pub fn cut(field: [F64], weights: Weights) -> List<Band> {
+  claim result.size == field.size
+  claim every i in 0..field.size {
+    every j in 0..field.size {
+      if field[i] <= field[j] { result[i] <= result[j] }
+    }
+  }
+
+  cuts = choose_cuts(field, weights)
+  field.map(value => band_of(value, cuts))
+}
