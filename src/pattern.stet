@@ -1,0 +1,93 @@
+// A tile that's divided into blobs, which are the connected patches of one band.
+import graph
+import ./bands { Band }
+import ./tile { Tile }
+
+// Blobs are numbered from 0, in the reading order of their first pixels.
+pub type BlobNumber = Size
+
+pub data Blob { band: Band, area: Size }
+
+pub type Pattern {
+  pub readonly tile: Tile,
+  pub readonly blob_at: List<BlobNumber>,  // This has an item for each pixel.
+  pub readonly blobs: List<Blob>,
+}
+  // Every pixel belongs to exactly one blob.
+  claim @blob_at.size == @tile.area()
+  claim every number in @blob_at { number < @blobs.size }
+  // A blob's area is the number of its pixels.
+  claim every number, blob in @blobs { blob.area == @blob_at.count(each => each == number) }
+  // No two touching blobs share a color.
+  claim every pixel in 0..@blob_at.size {
+    are_same_or_unlike(@blobs, @blob_at[pixel], @blob_at[@tile.right_of(pixel)])
+      and are_same_or_unlike(@blobs, @blob_at[pixel], @blob_at[@tile.below(pixel)])
+  }
+
+spec fn are_same_or_unlike(blobs: [Blob], a: BlobNumber, b: BlobNumber) -> Bool {
+  a == b or blobs[a].band != blobs[b].band
+}
+
+// Returns, for each pixel, the first pixel of its blob.
+fn first_pixels(tile: Tile, band_at: [Band]) -> List<Size> {
+  require band_at.size == tile.area()
+  claim result.size == band_at.size
+  claim every pixel, first in result { first <= pixel and band_at[first] == band_at[pixel] }
+  claim every pixel in 0..band_at.size {
+    right = tile.right_of(pixel)
+    below = tile.below(pixel)
+    (band_at[pixel] != band_at[right] or result[pixel] == result[right])
+      and (band_at[pixel] != band_at[below] or result[pixel] == result[below])
+  }
+
+  var patches = graph.UnionFind.new()
+  for pixel, band in band_at {
+    invariant every each in 0..band_at.size {
+      first = patches.smallest_in_set(each)
+      0 <= first <= each and band_at[first] == band_at[each]
+    }
+
+    invariant every done in 0..pixel {
+      right = tile.right_of(done)
+      band_at[done] != band_at[right]
+        or patches.smallest_in_set(done) == patches.smallest_in_set(right)
+    }
+
+    invariant every done in 0..pixel {
+      below = tile.below(done)
+      band_at[done] != band_at[below]
+        or patches.smallest_in_set(done) == patches.smallest_in_set(below)
+    }
+
+    right = tile.right_of(pixel)
+    below = tile.below(pixel)
+    if band_at[right] == band { _ = patches.union(pixel, right) }
+    if band_at[below] == band { _ = patches.union(pixel, below) }
+  }
+
+  patches.labels(band_at.size)
+}
+
+// Finds the blobs in a tile that has these bands.
+pub fn Pattern.new(tile: Tile, band_at: [Band]) -> Pattern {
+  require band_at.size == tile.area()
+  claim result.tile == tile
+  claim every pixel, band in band_at { result.blobs[result.blob_at[pixel]].band == band }
+
+  firsts = first_pixels(tile, band_at)
+  var blob_at = List<BlobNumber>(), blobs = List<Blob>()
+  for pixel, first in firsts {
+    invariant blob_at.size == pixel
+    invariant every number in blob_at { number < blobs.size }
+    invariant every done in 0..pixel { blobs[blob_at[done]].band == band_at[done] }
+    invariant every done in 0..pixel { blob_at[done] == blob_at[firsts[done]] }
+    invariant every number, blob in blobs { blob.area == blob_at.count(each => each == number) }
+
+    number = if first == pixel { blobs.size } else { blob_at[first] }
+    if number == blobs.size { blobs.push(Blob { band: band_at[pixel], area: 0 }) }
+    blobs[number].area += 1
+    blob_at.push(number)
+  }
+
+  Pattern { tile, blob_at, blobs }
+}

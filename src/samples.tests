@@ -1,0 +1,52 @@
+// Small patterns for tests, and a slow, plain model of blobs that shares no code with the program.
+import random
+import ./bands { Band }
+import ./pattern { Pattern }
+import ./tile { Tile }
+
+// Reads a picture such as "01 23", which has a word for each row and a digit for each band.
+pub fn sketch(rows: Str) -> Pattern {
+  band_at = rows.bytes.filter(byte => byte != ' ').map(digit => Band(Int(digit - '0')))
+  Pattern(Tile { side: rows.words().count() }, band_at)
+}
+
+pub fn bands_of(pattern: Pattern) -> List<Band> {
+  pattern.blob_at.map(number => pattern.blobs[number].band)
+}
+
+pub type SmallSide = Int where 1 <= it <= 9
+
+// Random pixels, which have far more specks, ties and pinched corners than noise does.
+pub data Scatter { side: SmallSide, highest_band: Band, seed: u64 }
+
+pub fn Scatter.bands(self) -> List<Band> {
+  var rng = random.new(@seed), band_at = List<Band>()
+  for _ in 0..@side * @side { band_at.push(rng.below(@highest_band + 1)) }
+  band_at
+}
+
+pub fn Scatter.pattern(self) -> Pattern { Pattern(Tile { side: @side }, @bands()) }
+
+pub fn pixels_around(side: Int, pixel: Int) -> List<Int> {
+  [(1, 0), (-1, 0), (0, 1), (0, -1)].map(((dx, dy)) => {
+    (pixel / side + dy).floor_mod(side) * side + (pixel % side + dx).floor_mod(side)
+  })
+}
+
+// Returns each pixel's blob number.
+pub fn flood_fill(side: Int, band_at: [Band]) -> List<Int> {
+  var blob_at = List.filled(band_at.size, -1), count = 0
+  for start in 0..band_at.size {
+    if blob_at[start] >= 0 { continue }
+    var waiting: List<Int> = [start]
+    while waiting.pop() is some(pixel) {
+      if blob_at[pixel] >= 0 or band_at[pixel] != band_at[start] { continue }
+      blob_at[pixel] = count
+      waiting.append(pixels_around(side, pixel))
+    }
+
+    count += 1
+  }
+
+  blob_at
+}
