@@ -1,0 +1,63 @@
+import ./bands { Band }
+import ./samples { Scatter, bands_of, flood_fill, pixels_around, sketch }
+
+test "a speck takes the color of its largest neighbour" {
+  expect remove_specks(sketch("0111 0121 0111 0111"), 2) == sketch("0111 0111 0111 0111")
+  expect remove_specks(sketch("0111 0211 0111 0111"), 2) == sketch("0111 0111 0111 0111")
+}
+
+test "a blob of just the minimum area stays" {
+  pattern = sketch("000 011 000")
+  expect remove_specks(pattern, 2) == pattern
+  expect remove_specks(pattern, 3) == sketch("000 000 000")
+}
+
+test "a tie goes to the lowest number, whatever the colors" {
+  expect remove_specks(sketch("333 301 111"), 2) == sketch("333 331 111")
+  expect remove_specks(sketch("111 103 333"), 2) == sketch("111 113 333")
+}
+
+test "a tile under the minimum area becomes one blob" (scatter: Scatter) {
+  expect remove_specks(scatter.pattern(), 100).blobs.size == 1
+}
+
+test "a blob that's big enough never loses a pixel" (scatter: Scatter) {
+  before = scatter.pattern()
+  after = bands_of(remove_specks(before, 4))
+  for pixel, number in before.blob_at {
+    if before.blobs[number].area >= 4 { expect after[pixel] == before.blobs[number].band }
+  }
+}
+
+// Follows the spec on the pixels themselves, and measures everything again after each merge.
+fn merge_slowly(side: Int, take band_at: List<Band>, min_area: Int) -> List<Band> {
+  var blob_at = flood_fill(side, band_at)
+  loop {
+    areas = List.filled_by(blob_at.size, number => blob_at.count(each => each == number))
+    small = blob_at.filter(number => areas[number] < min_area)
+    speck = small.min_by(number => (areas[number], number)) else return band_at
+
+    var around = List<Int>()
+    for pixel, number in blob_at {
+      if number == speck { around.append(pixels_around(side, pixel)) }
+    }
+
+    around.retain(pixel => blob_at[pixel] != speck)
+    into = around.min_by(pixel => (-areas[blob_at[pixel]], blob_at[pixel])) else return band_at
+    for pixel, number in blob_at {
+      if number == speck { band_at[pixel] = band_at[into] }
+    }
+
+    patch_at = flood_fill(side, band_at)
+    for pixel, patch in patch_at {
+      if patch == patch_at[into] { blob_at[pixel] = blob_at[into] }
+    }
+  }
+}
+
+test "merging matches a slow model" (scatter: Scatter) {
+  for min_area in [1, 2, 3, 5, 9, 20, 82] {
+    expected = merge_slowly(scatter.side, scatter.bands(), min_area)
+    expect bands_of(remove_specks(scatter.pattern(), min_area)) == expected
+  }
+}
