@@ -1,6 +1,7 @@
 // Small patterns for tests, and a slow, plain model of blobs that shares no code with the program.
 import random
 import ./bands { Band }
+import ./edges { Point }
 import ./pattern { Pattern }
 import ./tile { Tile }
 
@@ -49,4 +50,19 @@ pub fn flood_fill(side: Int, band_at: [Band]) -> List<Int> {
   }
 
   blob_at
+}
+
+// Returns how many times the polygons go clockwise around a point.
+pub fn winding_number(polygons: [List<Point>], x: F64, y: F64) -> Int {
+  var turns = 0
+  for polygon in polygons {
+    for i, a in polygon {
+      b = polygon[(i + 1) % polygon.size]
+      if (F64(a.y) < y) == (F64(b.y) < y) { continue }
+      crossing = F64(a.x) + (y - F64(a.y)) * F64(b.x - a.x) / F64(b.y - a.y)
+      if crossing > x { turns += (b.y - a.y).sign() }
+    }
+  }
+
+  turns
 }

@@ -1,0 +1,58 @@
+import random
+import ./bands
+import ./samples { Scatter, sketch, winding_number }
+import ./tile { Tile }
+
+fn corners(polygon: Polygon) -> Text { polygon.map(point => "{point.x},{point.y}").join(" ") }
+
+fn twice_the_area(polygon: Polygon) -> Int {
+  var sum = 0
+  for i, a in polygon {
+    b = polygon[(i + 1) % polygon.size]
+    sum += a.x * b.y - b.x * a.y
+  }
+
+  sum
+}
+
+test "a blob that fills the tile is a square" {
+  expect outlines(sketch("11 11"))[0].map(corners) == ["0,0 20,0 20,20 0,20"]
+}
+
+test "a lone pixel is a diamond" {
+  expect outlines(sketch("000 010 000"))[1].map(corners) == ["15,10 20,15 15,20 10,15"]
+}
+
+test "the staircase around a disc becomes a circle" {
+  band_at = List.filled_by(40 * 40, pixel => {
+    Int((F64(pixel % 40) - 19.5).hypot(F64(pixel / 40) - 19.5) < 15.0)
+  })
+
+  for point in outlines(Pattern(Tile { side: 40 }, band_at.map(band => bands.Band(band))))[1][0] {
+    expect 146.0 < F64(point.x - 200).hypot(F64(point.y - 200)) < 152.0
+  }
+}
+
+test "each pixel's center is inside its own blob's outline, and no other" (scatter: Scatter) {
+  pattern = scatter.pattern()
+  for number, polygons in outlines(pattern) {
+    for pixel, owner in pattern.blob_at {
+      x = F64(pixel % scatter.side * 10 + 5)
+      y = F64(pixel / scatter.side * 10 + 5)
+      expect winding_number(polygons, x, y) == Int(owner == number)
+    }
+  }
+}
+
+test "the outlines cover the tile, with no gap and no overlap" (scatter: Scatter) {
+  shapes = outlines(scatter.pattern())
+  side = scatter.side * 10
+  expect shapes.sum(polygons => polygons.sum(twice_the_area)) == 2 * side * side
+
+  var rng = random.new(1)
+  for _ in 0..100 {
+    x = rng.float() * F64(side)
+    y = rng.float() * F64(side)
+    expect shapes.map(polygons => winding_number(polygons, x, y)).filter(turns => turns != 0) == [1]
+  }
+}
