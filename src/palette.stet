@@ -1,0 +1,44 @@
+// The four colors that the bands are painted in.
+import arrays
+import colors { Color }
+import ./bands { Band }
+
+// They have to differ, or two touching blobs could share a color.
+pub data Palette { of_band: [Color; 4] } where are_solid_and_different(of_band)
+
+pub fn are_solid_and_different(choices: [Color; 4]) -> Bool {
+  claim if result {
+    every j in 0..4 {
+      every i in 0..j { choices[i].rgba != choices[j].rgba }
+    }
+  }
+
+  choices.all(
+    color => color.alpha() == 255 and choices.count(other => other.rgba == color.rgba) == 1
+  )
+}
+
+pub fn Palette.woodland() -> Palette {
+  Palette {
+    of_band: [
+      colors.rgb(0x23, 0x24, 0x1f),
+      colors.rgb(0x5e, 0x46, 0x31),
+      colors.rgb(0x55, 0x68, 0x3c),
+      colors.rgb(0xab, 0x9e, 0x73),
+    ],
+  }
+}
+
+// Returns a band's color as #rrggbb.
+pub fn Palette.hex(self, band: Band) -> Text { "#{(@of_band[band].rgba >> 8).hex(6)}" }
+
+test "colors are written with six digits" {
+  palette = Palette { of_band: arrays.map([0, 1, 16, 255], blue => colors.rgb(0, 0, u8(blue))) }
+  expect [0, 1, 2, 3].map(band => palette.hex(band)) == ["#000000", "#000001", "#000010", "#0000ff"]
+}
+
+test "a palette can't repeat a color, or have one that shows what's behind it" {
+  var choices = Palette.woodland().of_band
+  choices[3] = each(choices[0], choices[2], choices[3].with_alpha(254))
+  expect not are_solid_and_different(choices)
+}

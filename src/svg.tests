@@ -1,0 +1,16 @@
+import ./samples { sketch }
+
+test "a hole is part of its blob's path" {
+  expect draw(sketch("000 030 000"), Palette.woodland()) == """
+    <svg xmlns="http://www.w3.org/2000/svg" width="3" height="3" viewBox="0 0 30 30" stroke-linejoin="round">
+    <path fill="#23241f" stroke="#23241f" vector-effect="non-scaling-stroke" d="M0 0l30 0 0 30 -30 0zM15 10l-5 5 5 5 5 -5z"/>
+    <path fill="#ab9e73" stroke="#ab9e73" vector-effect="non-scaling-stroke" d="M15 10l5 5 -5 5 -5 -5z"/>
+    </svg>
+
+    """
+}
+
+test "a blob that the tile's edge cuts is still one path" {
+  picture = draw(sketch("101 000 101"), Palette.woodland())
+  expect picture.count("<path") == 2 and picture.count("M") == 5
+}
