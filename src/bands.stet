@@ -12,6 +12,20 @@ pub fn are_weights(amounts: [F64; 4]) -> Bool {
   amounts.all(amount => amount >= 0.0) and 0.0 < amounts.sum() < F64.infinity()
 }
 
+pub Weights is Shown {
+  fn text(self) -> Text { @of_band.map(amount => "{amount}").join(",") }
+}
+
+pub Weights is FromText {
+  misfit = "must be four numbers that are 0 or more and not all 0, as in 1,2,3,1.5"
+
+  fn read(text: Str) -> Weights? {
+    [a, b, c, d] = text.split(',').map(word => word.trim().to_float()) else return none
+    of_band = [try a, try b, try c, try d]
+    if are_weights(of_band) { Weights { of_band } } else { none }
+  }
+}
+
 // Returns the part of the tile, from 0 to 1, that the band should cover.
 pub fn Weights.share(self, band: Band) -> F64 { @of_band[band] / @of_band.sum() }
 

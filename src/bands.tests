@@ -31,3 +31,8 @@ test "weights can't be negative, all zero or endless" {
   expect not are_weights([F64.max_value(); 4])
   expect not are_weights([each(-1.0, F64.infinity(), F64.nan()), 1.0, 1.0, 1.0])
 }
+
+test "weights are read from four numbers" {
+  expect Weights.read("1, 2,0,0.5") == Weights { of_band: [1.0, 2.0, 0.0, 0.5] }
+  expect Weights.read(each("", "1,2,3", "1,2,3,4,5", "1,2,3,x", "1,2,3,-4", "1,2,3,nan")) is none
+}

@@ -32,6 +32,23 @@ pub fn Palette.woodland() -> Palette {
 // Returns a band's color as #rrggbb.
 pub fn Palette.hex(self, band: Band) -> Text { "#{(@of_band[band].rgba >> 8).hex(6)}" }
 
+pub Palette is Shown {
+  fn text(self) -> Text { "{@hex(0)},{@hex(1)},{@hex(2)},{@hex(3)}" }
+}
+
+pub Palette is FromText {
+  misfit = "must be four different opaque colors, as in black,5e4631,#55683c,tan"
+
+  fn read(text: Str) -> Palette? {
+    [a, b, c, d] = text.split(',').map(word => parse_color(word.trim())) else return none
+    of_band = [try a, try b, try c, try d]
+    if are_solid_and_different(of_band) { Palette { of_band } } else { none }
+  }
+}
+
+// The # may be left out, since a shell takes it for the start of a comment.
+fn parse_color(word: Str) -> Color? { colors.parse(word) else colors.parse("#{word}") }
+
 test "colors are written with six digits" {
   palette = Palette { of_band: arrays.map([0, 1, 16, 255], blue => colors.rgb(0, 0, u8(blue))) }
   expect [0, 1, 2, 3].map(band => palette.hex(band)) == ["#000000", "#000001", "#000010", "#0000ff"]
@@ -41,4 +58,11 @@ test "a palette can't repeat a color, or have one that shows what's behind it" {
   var choices = Palette.woodland().of_band
   choices[3] = each(choices[0], choices[2], choices[3].with_alpha(254))
   expect not are_solid_and_different(choices)
+}
+
+test "a palette is read from names and hex digits" {
+  expect Palette.read("black, 5E4631,#0f0,tan")?.text() == "#000000,#5e4631,#00ff00,#d2b48c"
+  expect Palette.read(each("", "red,tan,blue", "red,tan,blue,gray,teal", "red,tan,blue,mud"))
+    is none
+  expect Palette.read("red,tan,blue,#f00") is none
 }

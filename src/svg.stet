@@ -28,7 +28,7 @@ fn path(polygons: [Polygon], color: Str) -> Html {
     """
 }
 
-pub fn draw(pattern: Pattern, palette: Palette) -> Text {
+pub fn draw(pattern: Pattern, palette: Palette) -> Text uses nothing {
   var paths = List<Html>()
   for number, polygons in outline.outlines(pattern) {
     paths.push(path(polygons, palette.hex(pattern.blobs[number].band)))
