@@ -1,12 +1,13 @@
 // camo [OPTIONS]
 //
-// Makes a tile of four-color camouflage, and writes it as SVG.
+// Makes a tile of four-color camouflage, writes it as SVG, and prints a report on standard error.
 import cli
 import io
 import ./bands { Weights }
 import ./field
 import ./palette { Palette }
 import ./pattern { Pattern }
+import ./report
 import ./specks
 import ./svg
 import ./tile { Side, Tile }
@@ -49,5 +50,6 @@ fn main() -> u8 {
     return io.report(1, "camo: couldn't write the picture: {e}")
   }
 
+  io.print_error(report.describe(pattern, options.colors, options.weights))
   0
 }

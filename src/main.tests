@@ -1,5 +1,7 @@
 // These tests run the real main on a simulated machine.
 import server/scenarios { CommandResult, check_all_or_nothing, read_file, run_command }
+import ./edges { Point }
+import ./samples { flood_fill, winding_number }
 
 fn with_tool(scene: fn()) {
   scenarios.run(main, autostart: false, files: [("old.svg", "an older picture")], scene)
@@ -58,4 +60,67 @@ test "a picture that can't be saved is reported" with scenarios {
 
 test "whatever fails, the file is the old picture or the new one" with scenarios {
   with_tool(() => check_all_or_nothing("--size 8 -o old.svg"))
+}
+
+// Reads the polygons of one `<path>` line.
+fn polygons_of(path: Str) -> List<List<Point>> {
+  data = path.cut_text(" d=\"M").1?.strip_suffix("z\"/>") else panic("not a path: {path}")
+  data.split_text("zM").map(polygon => {
+    numbers =
+      polygon.replace("l", " ").words().map(word => word.to_int() else panic("not a number"))
+    var points = List<Point>(), pen = Point { x: 0, y: 0 }
+    for step in numbers.chunks(2) {
+      pen = Point { x: pen.x + step[0], y: pen.y + step[1] }
+      points.push(pen)
+    }
+
+    points
+  })
+}
+
+// Returns the position of the one path that covers each pixel's center.
+fn path_at_each_pixel(paths: [Str], side: Int) -> List<Int> {
+  var path_at = List.filled(side * side, -1)
+  for position, path in paths {
+    polygons = polygons_of(path)
+    for pixel in 0..path_at.size {
+      if winding_number(polygons, F64(pixel % side * 10 + 5), F64(pixel / side * 10 + 5)) != 0 {
+        expect path_at[pixel] == -1
+        path_at[pixel] = position
+      }
+    }
+  }
+
+  expect not path_at.has(-1)
+  path_at
+}
+
+test "the picture keeps the rules when it's read back, and the report is true" with scenarios {
+  side = 30
+  colors = ["#111111", "#222222", "#333333", "#444444"]
+  (seed, min_area, weights) = (each(1, 2, 3), each(0, 6, 70), each("1,1,1,1", "9,1,4,0.5"))
+  with_tool(() => {
+    run = run_command("--size {side} --seed {seed} -m {min_area} -w {weights} -c 111,222,333,444")
+    paths = run.stdout.lines().filter(line => line.starts_with("<path"))
+    path_at = path_at_each_pixel(paths, side)
+    band_at = path_at.map(position => {
+      band = colors.find_where(color => paths[position].contains("fill=\"{color}\""))
+      bands.Band(band else panic("not one of the colors"))
+    })
+
+    // So each path is one whole patch of its color, and touches no other path of that color.
+    expect path_at == flood_fill(side, band_at)
+
+    areas = List.filled_by(paths.size, position => path_at.count(each => each == position))
+    expect areas.all(area => area >= min_area)
+
+    lines = run.stderr.lines()
+    for band, color in colors {
+      share = F64(band_at.count(each => each == band)) * 100.0 / F64(side * side)
+      expect lines[band + 1].words().list()[..2].join(" ") == "{color} {share.to_fixed(1)}%"
+    }
+
+    expect lines[5].starts_with("{paths.size} blob")
+    expect lines[5].contains("the smallest of {areas.min() else 0} pixel")
+  })
 }
