@@ -7,10 +7,8 @@ import ./bands { Band }
 pub data Palette { of_band: [Color; 4] } where are_solid_and_different(of_band)
 
 pub fn are_solid_and_different(choices: [Color; 4]) -> Bool {
-  claim if result {
-    every j in 0..4 {
-      every i in 0..j { choices[i].rgba != choices[j].rgba }
-    }
+  claim result == every j in 0..4 {
+    choices[j].alpha() == 255 and every i in 0..j { choices[i].rgba != choices[j].rgba }
   }
 
   choices.all(
