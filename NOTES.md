@@ -24,3 +24,8 @@
 - Blobs are numbered from 0, in the reading order of their first pixels.
 - When a merge makes two blobs of one color touch, they become one, which keeps the number of the
   neighbour that was merged into.
+- A seed gives the same design at every size, so a larger tile has finer outlines, and not more
+  blobs.
+- Areas and shares count pixels. The outlines are smoothed by less than half a pixel, so a path's own
+  area can be a little more or less than its blob's.
+- Each path has a hairline stroke of its own color, so that no background shows between blobs.
