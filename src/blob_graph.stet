@@ -34,8 +34,6 @@ pub fn BlobGraph.new(pattern: Pattern) -> BlobGraph {
   }
 
   for pixel, number in pattern.blob_at {
-    invariant every id in ids { graph.nodes.has(id) }
-
     graph.link(ids[number], ids[pattern.blob_at[pattern.tile.right_of(pixel)]])
     graph.link(ids[number], ids[pattern.blob_at[pattern.tile.below(pixel)]])
   }

@@ -79,8 +79,12 @@ pub fn Pattern.new(tile: Tile, band_at: [Band]) -> Pattern {
   for pixel, first in firsts {
     invariant blob_at.size == pixel
     invariant every number in blob_at { number < blobs.size }
+
+    // Each pixel so far is in a blob of its own band.
     invariant every done in 0..pixel { blobs[blob_at[done]].band == band_at[done] }
     invariant every done in 0..pixel { blob_at[done] == blob_at[firsts[done]] }
+
+    // Each area counts the pixels so far.
     invariant every number, blob in blobs { blob.area == blob_at.count(each => each == number) }
 
     number = if first == pixel { blobs.size } else { blob_at[first] }
