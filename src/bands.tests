@@ -1,5 +1,3 @@
-import arrays
-
 test "a value on a cut gets the band above it" {
   cuts = [-0.5, 0.0, 0.5]
   values = [-F64.infinity(), -0.6, -0.5, -0.1, 0.0, 0.4, 0.5, F64.infinity()]
@@ -12,7 +10,8 @@ test "the lowest values go to the first band" {
 }
 
 test "each band gets its share, to within a value" (amounts: [u8; 4], size: u8) {
-  of_band = arrays.map(amounts, amount => F64(amount) / 10.0)
+  var of_band = [0.0; 4]
+  for band, amount in amounts { of_band[band] = F64(amount) / 10.0 }
   if not are_weights(of_band) { return }
 
   field = List.filled_by(size, i => F64(i).sin())

@@ -1,5 +1,4 @@
 // The four colors that the bands are painted in.
-import arrays
 import colors { Color }
 import ./bands { Band }
 
@@ -48,7 +47,9 @@ pub Palette is FromText {
 fn parse_color(word: Str) -> Color? { colors.parse(word) else colors.parse("#{word}") }
 
 test "colors are written with six digits" {
-  palette = Palette { of_band: arrays.map([0, 1, 16, 255], blue => colors.rgb(0, 0, u8(blue))) }
+  var of_band = Palette.woodland().of_band
+  for band, blue in [0, 1, 16, 255] { of_band[band] = colors.rgb(0, 0, u8(blue)) }
+  palette = Palette { of_band }
   expect [0, 1, 2, 3].map(band => palette.hex(band)) == ["#000000", "#000001", "#000010", "#0000ff"]
 }
 
