@@ -30,6 +30,13 @@ Options is cli.Cli {
   out as "-o --out FILE"
 }
 
+// Returns a thousandth of the tile, rounded up.
+fn default_min_area(tile: Tile) -> Size {
+  claim (result - 1) * 1000 < tile.side * tile.side <= result * 1000
+
+  tile.area().ceil_div(1000)
+}
+
 // This can't read the clock or anything else, so the same options always give the same pattern.
 fn design(tile: Tile, seed: u64, weights: Weights, min_area: Size) -> Pattern uses nothing {
   claim result.tile == tile
@@ -42,7 +49,7 @@ fn design(tile: Tile, seed: u64, weights: Weights, min_area: Size) -> Pattern us
 fn main() -> u8 {
   options = cli.read<Options>("camo") catch e { return cli.report(e) }
   tile = Tile { side: options.size }
-  min_area = options.min_area else tile.area().ceil_div(1000)
+  min_area = options.min_area else default_min_area(tile)
   pattern = design(tile, options.seed, options.weights, min_area)
 
   picture = svg.draw(pattern, options.colors)

@@ -33,6 +33,23 @@ test "a tile that's smaller than the minimum area is one blob" with scenarios {
   })
 }
 
+test "the default minimum area is a thousandth of the tile, rounded up" {
+  sides: List<Side> = [1, 31, 32, 100, 512, 65_535]
+  expect sides.map(side => default_min_area(Tile { side })) == [1, 1, 2, 10, 263, 4_294_837]
+}
+
+test "the default minimum area applies when none is given" with scenarios {
+  (side, min_area) = each((32, 2), (100, 10), (101, 11))
+  with_tool(() => {
+    picture = run_command("--size {side}").stdout
+    expect picture == run_command("--size {side} -m {min_area}").stdout
+
+    // At these sizes, a minimum that's one pixel off would show.
+    expect picture != run_command("--size {side} -m {min_area - 1}").stdout
+    expect picture != run_command("--size {side} -m {min_area + 1}").stdout
+  })
+}
+
 test "a bad option is refused by name, and nothing is saved" with scenarios {
   (name, value) = each(
     ("--size", "0"),
