@@ -1,6 +1,7 @@
 // A tile that's divided into blobs, which are the connected patches of one band.
 import graph
 import ./bands { Band }
+import ./regions { are_connected, marks_agree, marks_whole_blobs }
 import ./tile { Tile }
 
 // Blobs are numbered from 0, in the reading order of their first pixels.
@@ -23,6 +24,20 @@ pub type Pattern {
     are_same_or_unlike(@blobs, @blob_at[pixel], @blob_at[@tile.right_of(pixel)])
       and are_same_or_unlike(@blobs, @blob_at[pixel], @blob_at[@tile.below(pixel)])
   }
+  // Each blob is one connected patch, of at least one pixel.
+  claim are_connected(@tile, @blob_at)
+  claim every blob in @blobs { blob.area > 0 }
+  // Blobs are numbered in the reading order of their first pixels.
+  claim is_in_reading_order(@blob_at)
+
+spec fn is_in_reading_order(blob_at: [BlobNumber]) -> Bool {
+  opaque
+  every pixel, number in blob_at {
+    every lower in 0..number {
+      any earlier in 0..pixel { blob_at[earlier] == lower }
+    }
+  }
+}
 
 spec fn are_same_or_unlike(blobs: [Blob], a: BlobNumber, b: BlobNumber) -> Bool {
   a == b or blobs[a].band != blobs[b].band
@@ -38,6 +53,13 @@ fn first_pixels(tile: Tile, band_at: [Band]) -> List<Size> {
     below = tile.below(pixel)
     (band_at[pixel] != band_at[right] or result[pixel] == result[right])
       and (band_at[pixel] != band_at[below] or result[pixel] == result[below])
+  }
+
+  // Each pixel is connected to its first pixel, through pixels of its band.
+  claim every marks: List<Int> {
+    if marks_agree(tile, band_at, marks) {
+      every pixel, first in result { marks[first] == marks[pixel] }
+    }
   }
 
   var patches = graph.UnionFind.new()
@@ -59,8 +81,15 @@ fn first_pixels(tile: Tile, band_at: [Band]) -> List<Size> {
         or patches.smallest_in_set(done) == patches.smallest_in_set(below)
     }
 
+    invariant every marks: List<Int> {
+      if marks_agree(tile, band_at, marks) {
+        every each in 0..band_at.size { marks[patches.smallest_in_set(each)] == marks[each] }
+      }
+    }
+
     right = tile.right_of(pixel)
     below = tile.below(pixel)
+    prove tile.are_adjacent(pixel, right) and tile.are_adjacent(pixel, below)
     if band_at[right] == band { _ = patches.union(pixel, right) }
     if band_at[below] == band { _ = patches.union(pixel, below) }
   }
@@ -76,6 +105,7 @@ pub fn Pattern.new(tile: Tile, band_at: [Band]) -> Pattern {
 
   firsts = first_pixels(tile, band_at)
   var blob_at = List<BlobNumber>(), blobs = List<Blob>()
+  spec var starts = List<Int>()
   for pixel, first in firsts {
     invariant blob_at.size == pixel
     invariant every number in blob_at { number < blobs.size }
@@ -86,12 +116,41 @@ pub fn Pattern.new(tile: Tile, band_at: [Band]) -> Pattern {
 
     // Each area counts the pixels so far.
     invariant every number, blob in blobs { blob.area == blob_at.count(each => each == number) }
+    invariant every blob in blobs { blob.area > 0 }
 
+    // Each blob's pixels are connected to the one that started it.
+    invariant starts.size == blobs.size
+    invariant every number, start in starts { 0 <= start < pixel and blob_at[start] == number }
+    invariant every done in 0..pixel {
+      every lower in 0..blob_at[done] { starts[lower] < done }
+    }
+
+    invariant every marks: List<Int> {
+      if marks_agree(tile, band_at, marks) {
+        every done in 0..pixel { marks[done] == marks[starts[blob_at[done]]] }
+      }
+    }
+
+    spec starts = if first == pixel { starts + [pixel] } else { starts }
     number = if first == pixel { blobs.size } else { blob_at[first] }
     if number == blobs.size { blobs.push(Blob { band: band_at[pixel], area: 0 }) }
     blobs[number].area += 1
     blob_at.push(number)
   }
 
+  prove every a in 0..blob_at.size {
+    every b in 0..blob_at.size {
+      if tile.are_adjacent(a, b) and band_at[a] == band_at[b] { blob_at[a] == blob_at[b] }
+    }
+  }
+
+  prove every marks: List<Int> {
+    if marks_agree(tile, blob_at, marks) {
+      marks_agree(tile, band_at, marks) and marks_whole_blobs(blob_at, marks)
+    }
+  }
+
+  prove are_connected(tile, blob_at) by { unfold are_connected(tile, blob_at) }
+  prove is_in_reading_order(blob_at) by { unfold is_in_reading_order(blob_at) }
   Pattern { tile, blob_at, blobs }
 }

@@ -25,6 +25,14 @@ pub fn Tile.below(self, pixel: Size) -> Size {
   if pixel + @side < @area() { pixel + @side } else { pixel + @side - @area() }
 }
 
+// True if two pixels share a side, which may be on the tile's edge.
+pub spec fn Tile.are_adjacent(self, a: Int, b: Int) -> Bool {
+  opaque
+  0 <= a < @area()
+    and 0 <= b < @area()
+    and (b == @right_of(a) or b == @below(a) or a == @right_of(b) or a == @below(b))
+}
+
 test "neighbours wrap around the edges" {
   tile = Tile { side: 3 }
   expect List.filled_by(9, pixel => tile.right_of(pixel)) == [1, 2, 0, 4, 5, 3, 7, 8, 6]
