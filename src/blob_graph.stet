@@ -2,6 +2,9 @@
 import idmap { Id, IdMap, ManyToMany }
 import ./bands { Band }
 import ./pattern { BlobNumber, Pattern }
+import ./regions {
+  area_of, joined, joining_adds_areas, joining_passes_on_borders, pixels_make_blobs_touch, touch,
+}
 
 pub data Node {
   number: BlobNumber,
@@ -12,9 +15,15 @@ pub data Node {
 
 data Border {}
 
+type Borders = ManyToMany<Node, Node, Border>
+
 pub type BlobGraph {
-  pub readonly nodes: IdMap<Node> = IdMap.new(),
-  pub readonly borders: ManyToMany<Node, Node, Border> = ManyToMany.new(),
+  pub readonly nodes: IdMap<Node>,
+  pub readonly borders: Borders,
+  // The claims below tie the graph to these, which cost nothing at run time.
+  pub readonly pattern: ProofOnly<Pattern>,     // What the graph was made from.
+  pub readonly blob_at: ProofOnly<List<Int>>,   // The blob that each pixel is in by now.
+  pub readonly ids: ProofOnly<List<Id<Node>>>,  // The id that each number was given.
 }
   // No border leads to a blob that has merged away.
   claim @borders.joins(@nodes, @nodes)
@@ -24,30 +33,133 @@ pub type BlobGraph {
       if @borders.has(a, b) { a != b and @borders.has(b, a) }
     }
   }
+  // Every pixel's blob has a node.
+  claim @blob_at.size == @pattern.blob_at.size and @ids.size == @pattern.blobs.size
+  claim every number in @blob_at {
+    0 <= number < @ids.size
+      and @nodes.has(@ids[number])
+      and @nodes.at(@ids[number]).number == number
+  }
+  // No two nodes have one number, and each has the color that its number began with.
+  claim every id: Id<Node> {
+    if @nodes.has(id) {
+      node = @nodes.at(id)
+      node.number < @ids.size
+        and @ids[node.number] == id
+        and node.band == @pattern.blobs[node.number].band
+    }
+  }
+  // A node's area is the number of its pixels.
+  claim every id: Id<Node> {
+    if @nodes.has(id) {
+      0 < @nodes.at(id).area == area_of(@blob_at, @nodes.at(id).number)
+    }
+  }
+  // A node's parts are the pattern's blobs that its pixels began in.
+  claim every id: Id<Node> {
+    if @nodes.has(id) {
+      every part in @nodes.at(id).parts { part < @ids.size }
+    }
+  }
+  claim every id: Id<Node> {
+    every pixel in 0..@blob_at.size {
+      if @nodes.has(id) {
+        @nodes.at(id).parts.has(@pattern.blob_at[pixel])
+          == (@blob_at[pixel] == @nodes.at(id).number)
+      }
+    }
+  }
+  // Two nodes have a border just if their pixels touch.
+  claim every a: Id<Node> {
+    every b: Id<Node> {
+      if @nodes.has(a) and @nodes.has(b) {
+        @borders.has(a, b)
+          == touch(@pattern.tile, @blob_at, @nodes.at(a).number, @nodes.at(b).number)
+      }
+    }
+  }
 
 pub fn BlobGraph.new(pattern: Pattern) -> BlobGraph {
-  var graph = BlobGraph {}, ids = List<Id<Node>>()
+  claim result.pattern == pattern and result.blob_at == pattern.blob_at
+
+  var nodes = IdMap<Node>.new(), ids = List<Id<Node>>()
   for number, blob in pattern.blobs {
-    invariant every id in ids { graph.nodes.has(id) }
+    invariant ids.size == number
+    invariant every done, id in ids { nodes.has(id) and nodes.at(id).number == done }
+    invariant every id: Id<Node> {
+      if nodes.has(id) {
+        node = nodes.at(id)
+        node.number < number
+          and ids[node.number] == id
+          and node.parts == [node.number]
+          and node.band == pattern.blobs[node.number].band
+          and node.area == pattern.blobs[node.number].area
+      }
+    }
 
-    ids.push(graph.nodes.add(Node { number, band: blob.band, area: blob.area, parts: [number] }))
+    ids.push(nodes.add(Node { number, band: blob.band, area: blob.area, parts: [number] }))
   }
 
+  var borders = Borders.new()
   for pixel, number in pattern.blob_at {
-    graph.link(ids[number], ids[pattern.blob_at[pattern.tile.right_of(pixel)]])
-    graph.link(ids[number], ids[pattern.blob_at[pattern.tile.below(pixel)]])
+    invariant every a: Id<Node> {
+      every b: Id<Node> {
+        if borders.has(a, b) {
+          nodes.has(a)
+            and nodes.has(b)
+            and a != b
+            and borders.has(b, a)
+            and touch(pattern.tile, pattern.blob_at, nodes.at(a).number, nodes.at(b).number)
+        }
+      }
+    }
+
+    invariant every done in 0..pixel {
+      here = ids[pattern.blob_at[done]]
+      right = ids[pattern.blob_at[pattern.tile.right_of(done)]]
+      below = ids[pattern.blob_at[pattern.tile.below(done)]]
+      (here == right or borders.has(here, right)) and (here == below or borders.has(here, below))
+    }
+
+    right = pattern.tile.right_of(pixel)
+    below = pattern.tile.below(pixel)
+    prove pattern.tile.are_adjacent(pixel, right) and pattern.tile.are_adjacent(pixel, below)
+    proof pixels_make_blobs_touch(pattern.tile, pattern.blob_at, pixel, right)
+    proof pixels_make_blobs_touch(pattern.tile, pattern.blob_at, pixel, below)
+    link(edit borders, ids[number], ids[pattern.blob_at[right]])
+    link(edit borders, ids[number], ids[pattern.blob_at[below]])
   }
 
-  graph
+  prove every here in 0..pattern.blob_at.size {
+    every there in 0..pattern.blob_at.size {
+      if pattern.tile.are_adjacent(here, there)
+          and pattern.blob_at[here] != pattern.blob_at[there] {
+        borders.has(ids[pattern.blob_at[here]], ids[pattern.blob_at[there]])
+      }
+    }
+  }
+
+  BlobGraph {
+    nodes,
+    borders,
+    pattern: proof_only(pattern),
+    blob_at: proof_only(pattern.blob_at),
+    ids: proof_only(ids),
+  }
 }
 
 // Records that two blobs touch, unless they're the same blob.
-fn BlobGraph.link(edit self, a: Id<Node>, b: Id<Node>) {
-  proved require @nodes.has(a) and @nodes.has(b)
+fn link(edit borders: Borders, a: Id<Node>, b: Id<Node>) {
+  claim every c: Id<Node> {
+    every d: Id<Node> {
+      is_new = a != b and ((c == a and d == b) or (c == b and d == a))
+      borders.has(c, d) == (is_new or (old borders).has(c, d))
+    }
+  }
 
   if a != b {
-    _ = @borders.add(a, b, Border {})
-    _ = @borders.add(b, a, Border {})
+    _ = borders.add(a, b, Border {})
+    _ = borders.add(b, a, Border {})
   }
 }
 
@@ -75,32 +187,82 @@ pub fn BlobGraph.largest_neighbour(self, blob: Id<Node>) -> Id<Node>? {
 // Makes one blob part of another, which takes over its area and its borders.
 fn BlobGraph.absorb(edit self, keeper: Id<Node>, gone: Id<Node>) {
   proved require @nodes.has(keeper) and @nodes.has(gone) and keeper != gone
+  claim @pattern == old @pattern and @ids == old @ids
+  claim @blob_at
+    == joined(old @blob_at, (old self).nodes.at(keeper).number, (old self).nodes.at(gone).number)
   claim every id: Id<Node> { @nodes.has(id) == (id != gone and (old self).nodes.has(id)) }
   claim every id: Id<Node> {
     if @nodes.has(id) {
       gained = if id == keeper { (old self).nodes.at(gone).area } else { 0 }
-      @nodes.at(id).band == (old self).nodes.at(id).band
+      @nodes.at(id).number == (old self).nodes.at(id).number
+        and @nodes.at(id).band == (old self).nodes.at(id).band
         and @nodes.at(id).area == (old self).nodes.at(id).area + gained
     }
   }
 
   claim every a: Id<Node> {
     every b: Id<Node> {
-      if @borders.has(a, b) {
-        (old self).borders.has(a, b)
-          or (a == keeper and (old self).borders.has(gone, b))
-          or (b == keeper and (old self).borders.has(gone, a))
-      }
+      @borders.has(a, b)
+        == (a != b
+          and a != gone
+          and b != gone
+          and ((old self).borders.has(a, b)
+            or (a == keeper and (old self).borders.has(gone, b))
+            or (b == keeper and (old self).borders.has(gone, a))))
     }
   }
 
-  for neighbour in @borders.rights_of(gone) { @link(keeper, neighbour) }
+  spec before = self
+  spec kept = @nodes.at(keeper).number
+  spec lost = @nodes.at(gone).number
+  neighbours = @borders.rights_of(gone)
+  for at, neighbour in neighbours {
+    invariant every a: Id<Node> {
+      every b: Id<Node> {
+        @borders.has(a, b)
+          == (before.borders.has(a, b)
+            or (a != b
+              and ((a == keeper and neighbours[..at].has(b))
+                or (b == keeper and neighbours[..at].has(a)))))
+      }
+    }
+
+    link(edit @borders, keeper, neighbour)
+  }
+
   @borders.remove_left(gone)
   @borders.remove_right(gone)
 
   node = @nodes.remove(gone) else panic("the blob is in the graph")
   @nodes.at(keeper).area += node.area
   @nodes.at(keeper).parts.extend(node.parts)
+  @blob_at = proof_only(joined(@blob_at, kept, lost))
+
+  prove every id: Id<Node> {
+    if @nodes.has(id) {
+      @nodes.at(id).area == area_of(@blob_at, @nodes.at(id).number)
+    }
+  } by {
+    joining_adds_areas(before.blob_at, kept, lost, @nodes.at(id).number)
+  }
+
+  prove every a: Id<Node> {
+    every b: Id<Node> {
+      if @nodes.has(a) and @nodes.has(b) {
+        @borders.has(a, b)
+          == touch(@pattern.tile, @blob_at, @nodes.at(a).number, @nodes.at(b).number)
+      }
+    }
+  } by {
+    joining_passes_on_borders(
+      @pattern.tile,
+      before.blob_at,
+      kept,
+      lost,
+      @nodes.at(a).number,
+      @nodes.at(b).number,
+    )
+  }
 }
 
 pub spec fn BlobGraph.touching_blobs_differ(self) -> Bool {

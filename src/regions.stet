@@ -3,6 +3,22 @@
 // `blob_at` gives each pixel a number, and a blob is the pixels that have one number.
 import ./tile { Tile }
 
+pub spec fn area_of(blob_at: [Int], blob: Int) -> Int { blob_at.count(each => each == blob) }
+
+pub spec fn touch(tile: Tile, blob_at: [Int], a: Int, b: Int) -> Bool {
+  opaque
+  a != b and any here in 0..blob_at.size {
+    any there in 0..blob_at.size {
+      tile.are_adjacent(here, there) and blob_at[here] == a and blob_at[there] == b
+    }
+  }
+}
+
+// Gives all the pixels of `gone` to `keeper`.
+pub spec fn joined(blob_at: [Int], keeper: Int, gone: Int) -> [Int] {
+  blob_at.map(number => if number == gone { keeper } else { number })
+}
+
 // True if no two touching pixels of one blob are marked differently.
 pub spec fn marks_agree(tile: Tile, blob_at: [Int], marks: [Int]) -> Bool {
   marks.size == blob_at.size and every a in 0..blob_at.size {
@@ -26,5 +42,43 @@ pub spec fn are_connected(tile: Tile, blob_at: [Int]) -> Bool {
   opaque
   every marks: List<Int> {
     if marks_agree(tile, blob_at, marks) { marks_whole_blobs(blob_at, marks) }
+  }
+}
+
+pub proof fn joining_adds_areas(blob_at: [Int], keeper: Int, gone: Int, blob: Int) {
+  require keeper != gone, blob != gone
+
+  claim area_of(joined(blob_at, keeper, gone), blob)
+    == area_of(blob_at, blob) + if blob == keeper { area_of(blob_at, gone) } else { 0 }
+}
+
+pub proof fn joining_passes_on_borders(
+  tile: Tile,
+  blob_at: [Int],
+  keeper: Int,
+  gone: Int,
+  a: Int,
+  b: Int,
+) {
+  require keeper != gone, a != gone, b != gone
+
+  claim touch(tile, joined(blob_at, keeper, gone), a, b)
+    == (a != b
+      and (touch(tile, blob_at, a, b)
+        or (a == keeper and touch(tile, blob_at, gone, b))
+        or (b == keeper and touch(tile, blob_at, a, gone))))
+
+  unfold touch(tile, joined(blob_at, keeper, gone), a, b)
+  unfold touch(tile, blob_at, a, b)
+  unfold touch(tile, blob_at, gone, b)
+  unfold touch(tile, blob_at, a, gone)
+}
+
+pub proof fn pixels_make_blobs_touch(tile: Tile, blob_at: [Int], here: Int, there: Int) {
+  require 0 <= here < blob_at.size, 0 <= there < blob_at.size, tile.are_adjacent(here, there)
+
+  claim if blob_at[here] != blob_at[there] {
+    touch(tile, blob_at, blob_at[here], blob_at[there])
+      and touch(tile, blob_at, blob_at[there], blob_at[here])
   }
 }
