@@ -1,6 +1,7 @@
 // Which blobs touch which, kept up to date as they merge, without going back to the pixels.
 import idmap { Id, IdMap, ManyToMany }
 import ./bands { Band }
+import ./merge_rules
 import ./pattern { BlobNumber, Pattern }
 import ./regions {
   area_of, joined, joining_adds_areas, joining_passes_on_borders, pixels_make_blobs_touch, touch,
@@ -276,11 +277,43 @@ pub spec fn BlobGraph.touching_blobs_differ(self) -> Bool {
 // Merges a blob into its largest neighbour, and returns that neighbour. The blob's other neighbours
 // of that color would then touch it, so they join it too.
 pub fn BlobGraph.merge(edit self, blob: Id<Node>) -> Id<Node> {
+  spec before = old self
+  claim @pattern == before.pattern and @ids == before.ids
+
   claim (old self).is_largest_neighbour(result, blob)
   claim not @nodes.has(blob) and @nodes.has(result)
   claim @nodes.at(result).band == (old self).nodes.at(result).band
   claim @nodes.at(result).area >= (old self).nodes.at(result).area + (old self).nodes.at(blob).area
   claim if (old self).touching_blobs_differ() { @touching_blobs_differ() }
+
+  // The same, said of the pixels.
+  claim merge_rules.is_largest_neighbour(
+    @pattern.tile,
+    before.blob_at,
+    before.nodes.at(result).number,
+    before.nodes.at(blob).number,
+  )
+  claim @blob_at == merge_rules.merged(
+    @pattern,
+    before.blob_at,
+    before.nodes.at(blob).number,
+    before.nodes.at(result).number,
+  )
+
+  // No other blob goes or changes.
+  claim every id: Id<Node> {
+    if id != result and id != blob {
+      @nodes.has(id) == (before.nodes.has(id) and not before.is_neighbour_like(id, result, blob))
+    }
+  }
+
+  claim every id: Id<Node> {
+    if @nodes.has(id) {
+      before.nodes.has(id)
+        and @nodes.at(id).number == before.nodes.at(id).number
+        and (id == result or @nodes.at(id).area == before.nodes.at(id).area)
+    }
+  }
 
   keeper = @largest_neighbour(blob) else panic("only a blob that fills the tile has no neighbour")
   while @neighbour_like(keeper, blob) is some(alike) {
@@ -289,12 +322,61 @@ pub fn BlobGraph.merge(edit self, blob: Id<Node>) -> Id<Node> {
     invariant @nodes.at(keeper).area >= (old self).nodes.at(keeper).area
     invariant @nodes.at(blob).area == (old self).nodes.at(blob).area
     invariant if (old self).touching_blobs_differ() { @touching_blobs_differ() }
+    invariant @pattern == before.pattern and @ids == before.ids
+
+    // The blobs that have gone so far are neighbours of the keeper's color, and it has their
+    // pixels.
+    invariant every id: Id<Node> {
+      if before.nodes.has(id) and not @nodes.has(id) { before.is_neighbour_like(id, keeper, blob) }
+    }
+
+    invariant every pixel, number in before.blob_at {
+      @blob_at[pixel]
+        == if @nodes.has(@ids[number]) { number } else { before.nodes.at(keeper).number }
+    }
+
+    // The rest are as they were.
+    invariant every id: Id<Node> {
+      if @nodes.has(id) {
+        before.nodes.has(id)
+          and @nodes.at(id).number == before.nodes.at(id).number
+          and @borders.has(blob, id) == before.borders.has(blob, id)
+          and (id == keeper or @nodes.at(id).area == before.nodes.at(id).area)
+      }
+    }
 
     @absorb(keeper, alike)
   }
 
+  prove every id: Id<Node> {
+    if before.nodes.has(id) and id != keeper {
+      @nodes.has(id) != before.is_neighbour_like(id, keeper, blob)
+    }
+  }
+
   @absorb(keeper, blob)
+
+  spec kept = before.nodes.at(keeper).number
+  spec lost = before.nodes.at(blob).number
+  prove every number in before.blob_at {
+    number == kept
+      or @nodes.has(@ids[number])
+        != merge_rules.goes_to_keeper(@pattern, before.blob_at, lost, kept, number)
+  }
+
+  prove every pixel, number in before.blob_at {
+    @blob_at[pixel] == if @nodes.has(@ids[number]) { number } else { kept }
+  }
+
+  prove every pixel, number in merge_rules.merged(@pattern, before.blob_at, lost, kept) {
+    @blob_at[pixel] == number
+  }
+
   keeper
+}
+
+spec fn BlobGraph.is_neighbour_like(self, id: Id<Node>, keeper: Id<Node>, blob: Id<Node>) -> Bool {
+  @borders.has(blob, id) and @nodes.has(keeper) and @nodes.at(id).band == @nodes.at(keeper).band
 }
 
 // Returns a neighbour of `blob`, other than `keeper`, that has the keeper's color.
