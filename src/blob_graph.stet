@@ -384,3 +384,19 @@ fn BlobGraph.neighbour_like(self, keeper: Id<Node>, blob: Id<Node>) -> Id<Node>?
   band = @nodes.at(keeper).band
   @borders.rights_of(blob).first_where(id => id != keeper and @nodes.at(id).band == band)
 }
+
+pub proof fn a_lone_blob_fills_the_tile(graph: BlobGraph) {
+  claim if graph.nodes.size() <= 1 {
+    every blob in graph.blob_at { area_of(graph.blob_at, blob) == graph.blob_at.size }
+  }
+
+  if graph.nodes.size() <= 1 {
+    prove every id: Id<Node> {
+      if graph.nodes.has(id) {
+        graph.nodes.position_of(id) == 0 and id == graph.nodes.id_at(0)
+      }
+    }
+
+    prove every blob in graph.blob_at { blob == graph.blob_at[0] }
+  }
+}

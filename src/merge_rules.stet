@@ -10,6 +10,19 @@ pub spec fn band_of_blob(pattern: Pattern, blob: Int) -> Int {
   if 0 <= blob < pattern.blobs.size { pattern.blobs[blob].band } else { -1 }
 }
 
+// A blob that fills the tile is as large as it can be.
+pub spec fn has_no_specks(blob_at: [Int], min_area: Int) -> Bool {
+  every blob in blob_at { area_of(blob_at, blob) >= min(min_area, blob_at.size) }
+}
+
+// The smallest speck merges first, and of two that are as small, the lower number.
+pub spec fn is_next_speck(blob_at: [Int], min_area: Int, speck: Int) -> Bool {
+  0 < area_of(blob_at, speck) < min_area and every other in blob_at {
+    area_of(blob_at, speck) < area_of(blob_at, other)
+      or (area_of(blob_at, speck) == area_of(blob_at, other) and speck <= other)
+  }
+}
+
 // A tie goes to the lowest number.
 pub spec fn is_largest_neighbour(tile: Tile, blob_at: [Int], chosen: Int, blob: Int) -> Bool {
   touch(tile, blob_at, blob, chosen) and every other in blob_at {
@@ -47,4 +60,26 @@ pub spec fn merged(pattern: Pattern, blob_at: [Int], blob: Int, keeper: Int) -> 
   } else {
     number
   })
+}
+
+pub spec data Merge { speck: Int, keeper: Int }
+
+// Some merges, in the order that they were made.
+pub spec data History { merges: List<Merge> }
+
+// Returns each pixel's blob after these merges.
+pub spec fn after(pattern: Pattern, merges: [Merge]) -> [Int] {
+  claim result.size == pattern.blob_at.size
+
+  last = merges.last() else return pattern.blob_at
+  merged(pattern, after(pattern, merges[..merges.size - 1]), last.speck, last.keeper)
+}
+
+// True if each merge takes the speck that's next by then, into its largest neighbour by then.
+pub spec fn follow_the_rules(pattern: Pattern, min_area: Int, merges: [Merge]) -> Bool {
+  last = merges.last() else return true
+  earlier = merges[..merges.size - 1]
+  follow_the_rules(pattern, min_area, earlier)
+    and is_next_speck(after(pattern, earlier), min_area, last.speck)
+    and is_largest_neighbour(pattern.tile, after(pattern, earlier), last.keeper, last.speck)
 }
