@@ -2,12 +2,28 @@
 //
 // `blob_at` is each pixel's blob after some merges. A blob that's merged into keeps its number and
 // its color, so the pattern that they began with still says what color a number has.
+part proofs/merge_rules
+
 import ./pattern { Pattern }
-import ./regions { area_of, touch }
+import ./regions {
+  are_connected, area_of, marks_agree, marks_whole_blobs, more_pixels_have_more_area,
+  pixels_make_blobs_touch, touch,
+}
 import ./tile { Tile }
 
 pub spec fn band_of_blob(pattern: Pattern, blob: Int) -> Int {
   if 0 <= blob < pattern.blobs.size { pattern.blobs[blob].band } else { -1 }
+}
+
+// True if each blob is one patch, and no two that touch share a color.
+pub spec fn are_true_blobs(pattern: Pattern, blob_at: [Int]) -> Bool {
+  are_connected(pattern.tile, blob_at) and every a in 0..blob_at.size {
+    every b in 0..blob_at.size {
+      if pattern.tile.are_adjacent(a, b) and blob_at[a] != blob_at[b] {
+        band_of_blob(pattern, blob_at[a]) != band_of_blob(pattern, blob_at[b])
+      }
+    }
+  }
 }
 
 // A blob that fills the tile is as large as it can be.
@@ -82,4 +98,33 @@ pub spec fn follow_the_rules(pattern: Pattern, min_area: Int, merges: [Merge]) -
   follow_the_rules(pattern, min_area, earlier)
     and is_next_speck(after(pattern, earlier), min_area, last.speck)
     and is_largest_neighbour(pattern.tile, after(pattern, earlier), last.keeper, last.speck)
+}
+
+pub spec fn has_colors_of(picture: Pattern, pattern: Pattern, blob_at: [Int]) -> Bool {
+  picture.tile == pattern.tile
+    and picture.blob_at.size == blob_at.size
+    and every pixel, number in blob_at {
+      band_of_blob(picture, picture.blob_at[pixel]) == band_of_blob(pattern, number)
+    }
+}
+
+// True if the picture has these blobs, though it may number them differently.
+pub spec fn has_blobs_of(picture: Pattern, blob_at: [Int]) -> Bool {
+  picture.blob_at.size == blob_at.size and every a in 0..blob_at.size {
+    every b in 0..blob_at.size {
+      (picture.blob_at[a] == picture.blob_at[b]) == (blob_at[a] == blob_at[b])
+    }
+  }
+}
+
+// True if the picture is what the pattern becomes when it's merged by the rules until no speck is
+// left.
+pub spec fn is_merged_from(picture: Pattern, pattern: Pattern, min_area: Int) -> Bool {
+  any history: History {
+    blob_at = after(pattern, history.merges)
+    follow_the_rules(pattern, min_area, history.merges)
+      and has_no_specks(blob_at, min_area)
+      and has_colors_of(picture, pattern, blob_at)
+      and has_blobs_of(picture, blob_at)
+  }
 }

@@ -82,3 +82,19 @@ pub proof fn pixels_make_blobs_touch(tile: Tile, blob_at: [Int], here: Int, ther
       and touch(tile, blob_at, blob_at[there], blob_at[here])
   }
 }
+
+pub proof fn more_pixels_have_more_area(blob_at: [Int], blob: Int, other_at: [Int], other: Int) {
+  require blob_at.size == other_at.size
+  require every pixel, number in blob_at { number != blob or other_at[pixel] == other }
+
+  claim area_of(blob_at, blob) <= area_of(other_at, other)
+
+  if blob_at.size > 0 {
+    more_pixels_have_more_area(
+      blob_at[..blob_at.size - 1],
+      blob,
+      other_at[..blob_at.size - 1],
+      other,
+    )
+  }
+}

@@ -1,7 +1,11 @@
 // Merges away the specks, which are the blobs under the minimum area.
 import idmap { Id }
+import ./bands { Band }
 import ./blob_graph { BlobGraph, Node }
-import ./merge_rules { History, Merge, after, follow_the_rules, has_no_specks, is_next_speck }
+import ./merge_rules {
+  History, Merge, after, follow_the_rules, band_of_blob, has_no_specks, is_merged_from,
+  is_next_speck,
+}
 import ./regions { area_of }
 import ./pattern { BlobNumber, Pattern }
 
@@ -93,23 +97,52 @@ fn merge_specks(edit graph: BlobGraph, min_area: Size) -> ProofOnly<History> {
   proof_only(History { merges })
 }
 
+// Returns the band that each pixel has in the graph.
+fn repaint(pattern: Pattern, graph: BlobGraph) -> List<Band> {
+  proved require graph.pattern == pattern
+  claim result.size == graph.blob_at.size
+  claim every pixel, band in result { band == band_of_blob(pattern, graph.blob_at[pixel]) }
+
+  var bands = pattern.blobs.map(blob => blob.band)
+  ids = graph.nodes.ids()
+  for at, id in ids {
+    invariant bands.size == pattern.blobs.size
+    invariant every pixel, number in graph.blob_at {
+      if ids[..at].has(graph.ids[number]) {
+        bands[pattern.blob_at[pixel]] == band_of_blob(pattern, number)
+      }
+    }
+
+    node = graph.nodes.at(id)
+    spec before = bands
+    for done, part in node.parts {
+      invariant bands.size == before.size
+      invariant every number, band in bands {
+        band == if node.parts[..done].has(number) { node.band } else { before[number] }
+      }
+
+      bands[part] = node.band
+    }
+  }
+
+  pattern.blob_at.map(number => bands[number])
+}
+
 pub fn remove_specks(pattern: Pattern, min_area: Size) -> Pattern {
   claim result.tile == pattern.tile
   claim every blob in result.blobs { blob.area >= min_area or blob.area == pattern.tile.area() }
+  claim is_merged_from(result, pattern, min_area)
 
   var graph = BlobGraph(pattern)
-  _ = merge_specks(edit graph, min_area)
+  history = merge_specks(edit graph, min_area)
 
-  var bands = pattern.blobs.map(blob => blob.band)
-  for node in graph.nodes.values {
-    for part in node.parts { bands[part] = node.band }
+  // The blobs are found afresh, which numbers them in reading order again.
+  picture = Pattern(pattern.tile, repaint(pattern, graph))
+  proof {
+    merge_rules.merges_keep_true_blobs(pattern, min_area, history.merges)
+    merge_rules.true_blobs_are_found_again(picture, pattern, graph.blob_at)
+    merge_rules.the_same_blobs_have_no_specks(picture, graph.blob_at, min_area)
   }
 
-  // The blobs are found afresh, so that the size rule is checked on the pixels and not the graph.
-  merged = Pattern(pattern.tile, pattern.blob_at.map(number => bands[number]))
-  if merged.blobs.any(blob => blob.area < min_area and blob.area != pattern.tile.area()) {
-    panic("a blob is under the minimum area after merging")
-  }
-
-  merged
+  picture
 }
