@@ -133,6 +133,16 @@ pub fn remove_specks(pattern: Pattern, min_area: Size) -> Pattern {
   claim every blob in result.blobs { blob.area >= min_area or blob.area == pattern.tile.area() }
   claim is_merged_from(result, pattern, min_area)
 
+  // A blob that's big enough never loses a pixel to another color.
+  claim every pixel, number in pattern.blob_at {
+    if pattern.blobs[number].area >= min_area {
+      result.blobs[result.blob_at[pixel]].band == pattern.blobs[number].band
+    }
+  }
+
+  // No color appears that the pattern didn't have.
+  claim every blob in result.blobs { pattern.blobs.any(each => each.band == blob.band) }
+
   var graph = BlobGraph(pattern)
   history = merge_specks(edit graph, min_area)
 
@@ -143,6 +153,16 @@ pub fn remove_specks(pattern: Pattern, min_area: Size) -> Pattern {
     merge_rules.true_blobs_are_found_again(picture, pattern, graph.blob_at)
     merge_rules.the_same_blobs_have_no_specks(picture, graph.blob_at, min_area)
   }
+
+  prove every pixel, number in pattern.blob_at {
+    if pattern.blobs[number].area >= min_area {
+      band_of_blob(pattern, graph.blob_at[pixel]) == pattern.blobs[number].band
+    }
+  } by {
+    merge_rules.large_blobs_keep_their_color(pattern, min_area, history.merges, pixel)
+  }
+
+  prove every number, _ in picture.blobs { picture.blob_at.has(number) }
 
   picture
 }

@@ -114,3 +114,25 @@ pub proof fn the_same_blobs_have_no_specks(picture: Pattern, blob_at: [Int], min
     picture.blob_at.has(number) and blob.area == area_of(picture.blob_at, number)
   }
 }
+
+pub proof fn large_blobs_keep_their_color(
+  pattern: Pattern,
+  min_area: Int,
+  merges: [Merge],
+  pixel: Int,
+) {
+  require follow_the_rules(pattern, min_area, merges)
+  require 0 <= pixel < pattern.blob_at.size,
+    area_of(pattern.blob_at, pattern.blob_at[pixel]) >= min_area
+
+  spec blob_at = after(pattern, merges)
+  claim band_of_blob(pattern, blob_at[pixel]) == band_of_blob(pattern, pattern.blob_at[pixel])
+  claim area_of(blob_at, blob_at[pixel]) >= area_of(pattern.blob_at, pattern.blob_at[pixel])
+
+  if merges.size > 0 {
+    earlier = merges[..merges.size - 1]
+    large_blobs_keep_their_color(pattern, min_area, earlier, pixel)
+    before = after(pattern, earlier)
+    more_pixels_have_more_area(before, before[pixel], blob_at, blob_at[pixel])
+  }
+}
