@@ -81,6 +81,7 @@ pub type BlobGraph {
   }
 
 pub fn BlobGraph.new(pattern: Pattern) -> BlobGraph {
+  claim never panics
   claim result.pattern == pattern and result.blob_at == pattern.blob_at
 
   var nodes = IdMap<Node>.new(), ids = List<Id<Node>>()
@@ -188,6 +189,8 @@ pub fn BlobGraph.largest_neighbour(self, blob: Id<Node>) -> Id<Node>? {
 // Makes one blob part of another, which takes over its area and its borders.
 fn BlobGraph.absorb(edit self, keeper: Id<Node>, gone: Id<Node>) {
   proved require @nodes.has(keeper) and @nodes.has(gone) and keeper != gone
+  claim never panics
+  claim @nodes.size() == (old self).nodes.size() - 1
   claim @pattern == old @pattern and @ids == old @ids
   claim @blob_at
     == joined(old @blob_at, (old self).nodes.at(keeper).number, (old self).nodes.at(gone).number)
@@ -216,6 +219,8 @@ fn BlobGraph.absorb(edit self, keeper: Id<Node>, gone: Id<Node>) {
   spec before = self
   spec kept = @nodes.at(keeper).number
   spec lost = @nodes.at(gone).number
+  proof joining_adds_areas(@blob_at, kept, lost, kept)
+  prove @nodes.at(keeper).area + @nodes.at(gone).area <= @blob_at.size
   neighbours = @borders.rights_of(gone)
   for at, neighbour in neighbours {
     invariant every a: Id<Node> {
@@ -278,6 +283,10 @@ pub spec fn BlobGraph.touching_blobs_differ(self) -> Bool {
 // of that color would then touch it, so they join it too.
 pub fn BlobGraph.merge(edit self, blob: Id<Node>) -> Id<Node> {
   spec before = old self
+  proved require @nodes.has(blob) and @nodes.size() > 1
+  claim never panics
+  claim terminates
+  claim @nodes.size() < before.nodes.size()
   claim @pattern == before.pattern and @ids == before.ids
 
   claim (old self).is_largest_neighbour(result, blob)
@@ -315,8 +324,11 @@ pub fn BlobGraph.merge(edit self, blob: Id<Node>) -> Id<Node> {
     }
   }
 
+  proof one_of_several_blobs_has_a_neighbour(self, blob)
   keeper = @largest_neighbour(blob) else panic("only a blob that fills the tile has no neighbour")
   while @neighbour_like(keeper, blob) is some(alike) {
+    decreases @nodes.size()
+    invariant @nodes.size() <= before.nodes.size()
     invariant @nodes.has(keeper) and @nodes.has(blob) and keeper != blob
     invariant @nodes.at(keeper).band == (old self).nodes.at(keeper).band
     invariant @nodes.at(keeper).area >= (old self).nodes.at(keeper).area
@@ -398,5 +410,29 @@ pub proof fn a_lone_blob_fills_the_tile(graph: BlobGraph) {
     }
 
     prove every blob in graph.blob_at { blob == graph.blob_at[0] }
+  }
+}
+
+proof fn one_of_several_blobs_has_a_neighbour(graph: BlobGraph, blob: Id<Node>) {
+  require graph.nodes.has(blob), graph.nodes.size() > 1
+
+  claim any other: Id<Node> { graph.borders.has(blob, other) }
+
+  number = graph.nodes.at(blob).number
+  if graph.blob_at.first_where(other => touch(graph.pattern.tile, graph.blob_at, number, other))
+      is some(other) {
+    prove graph.borders.has(blob, graph.ids[other])
+  } else {
+    prove every pixel, each in graph.blob_at {
+      (each == number) == (graph.blob_at[0] == number)
+    } by {
+      regions.a_blob_with_no_neighbour_fills_the_tile(
+        graph.pattern.tile, graph.blob_at, number, pixel,
+      )
+    }
+
+    prove graph.blob_at.has(number)
+    prove graph.blob_at.has(graph.nodes.at(graph.nodes.id_at(0)).number)
+    prove graph.blob_at.has(graph.nodes.at(graph.nodes.id_at(1)).number)
   }
 }

@@ -1,7 +1,7 @@
 // The spec's words for blobs, defined on the pixels alone. Only claims use them.
 //
 // `blob_at` gives each pixel a number, and a blob is the pixels that have one number.
-import ./tile { Tile }
+import ./tile { Tile, a_pixel_touches_an_earlier_one }
 
 pub spec fn area_of(blob_at: [Int], blob: Int) -> Int { blob_at.count(each => each == blob) }
 
@@ -96,5 +96,25 @@ pub proof fn more_pixels_have_more_area(blob_at: [Int], blob: Int, other_at: [In
       other_at[..blob_at.size - 1],
       other,
     )
+  }
+}
+
+pub proof fn a_blob_with_no_neighbour_fills_the_tile(
+  tile: Tile,
+  blob_at: [Int],
+  blob: Int,
+  pixel: Int,
+) {
+  require blob_at.size == tile.area(), 0 <= pixel < blob_at.size
+  require every other in blob_at { not touch(tile, blob_at, blob, other) }
+  decreases pixel
+
+  claim (blob_at[pixel] == blob) == (blob_at[0] == blob)
+
+  if pixel > 0 {
+    earlier = if pixel < tile.side { pixel - 1 } else { pixel - tile.side }
+    a_pixel_touches_an_earlier_one(tile, pixel)
+    pixels_make_blobs_touch(tile, blob_at, pixel, earlier)
+    a_blob_with_no_neighbour_fills_the_tile(tile, blob_at, blob, earlier)
   }
 }

@@ -67,6 +67,7 @@ fn merge_specks(edit graph: BlobGraph, min_area: Size) -> ProofOnly<History> {
 
   spec var merges = List<Merge>()
   while graph.nodes.size() > 1 and queue.pop(merges_before) is some(speck) {
+    decreases (graph.nodes.size(), queue.size)
     invariant graph.pattern == old graph.pattern
     invariant follow_the_rules(graph.pattern, min_area, merges)
     invariant graph.blob_at == after(graph.pattern, merges)
@@ -129,6 +130,8 @@ fn repaint(pattern: Pattern, graph: BlobGraph) -> List<Band> {
 }
 
 pub fn remove_specks(pattern: Pattern, min_area: Size) -> Pattern {
+  claim never panics
+  claim terminates
   claim result.tile == pattern.tile
   claim every blob in result.blobs { blob.area >= min_area or blob.area == pattern.tile.area() }
   claim is_merged_from(result, pattern, min_area)

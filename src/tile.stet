@@ -33,6 +33,13 @@ pub spec fn Tile.are_adjacent(self, a: Int, b: Int) -> Bool {
     and (b == @right_of(a) or b == @below(a) or a == @right_of(b) or a == @below(b))
 }
 
+// So the tile is all one piece.
+pub proof fn a_pixel_touches_an_earlier_one(tile: Tile, pixel: Int) {
+  require 0 < pixel < tile.area()
+
+  claim tile.are_adjacent(pixel, if pixel < tile.side { pixel - 1 } else { pixel - tile.side })
+}
+
 test "neighbours wrap around the edges" {
   tile = Tile { side: 3 }
   expect List.filled_by(9, pixel => tile.right_of(pixel)) == [1, 2, 0, 4, 5, 3, 7, 8, 6]
