@@ -5,6 +5,7 @@ import cli
 import io
 import ./bands { Weights }
 import ./field
+import ./merge_rules { is_merged_from }
 import ./palette { Palette }
 import ./pattern { Pattern }
 import ./report
@@ -41,12 +42,30 @@ fn default_min_area(tile: Tile) -> Size {
 fn design(tile: Tile, seed: u64, weights: Weights, min_area: Size) -> Pattern uses nothing {
   claim result.tile == tile
   claim every blob in result.blobs { blob.area >= min_area or blob.area == tile.area() }
+  claim is_merged_from(
+    result,
+    Pattern(tile, bands.cut(field.generate(tile, seed), weights)),
+    min_area,
+  )
 
   band_at = bands.cut(field.generate(tile, seed), weights)
   specks.remove_specks(Pattern(tile, band_at), min_area)
 }
 
 fn main() -> u8 {
+  // What's drawn has the size, the colors and the minimum area that were asked for.
+  claim before svg.draw(drawn, colors) {
+    any cli.read<Options>(_, _, _, _, _) returned asked {
+      least = asked.min_area else default_min_area(drawn.tile)
+      drawn.tile.side == asked.size
+        and colors == asked.colors
+        and every blob in drawn.blobs { blob.area >= min(least, drawn.tile.area()) }
+    }
+  }
+
+  // The report is about the pattern that was drawn.
+  claim before report.describe(described, colors, _) { svg.draw(described, colors) returned _ }
+
   options = cli.read<Options>("camo") catch e { return cli.report(e) }
   tile = Tile { side: options.size }
   min_area = options.min_area else default_min_area(tile)
