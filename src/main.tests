@@ -27,6 +27,13 @@ test "a color with no weight isn't used" with scenarios {
   })
 }
 
+test "the report gives the weights that were asked for" with scenarios {
+  with_tool(() => {
+    rows = run_command("--size 16 -m 60 -w 5,2,1,0").stderr.lines()[1..5].map(row => "{row}")
+    expect rows.map(row => row.last_bytes(6)) == [" 62.5%", " 25.0%", " 12.5%", "  0.0%"]
+  })
+}
+
 test "a tile that's smaller than the minimum area is one blob" with scenarios {
   with_tool(() => {
     expect run_command("--size {each(1, 2, 3, 16)} -m 1000").stdout.count("<path") == 1
