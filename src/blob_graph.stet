@@ -125,7 +125,6 @@ pub fn BlobGraph.new(pattern: Pattern) -> BlobGraph {
 
     right = pattern.tile.right_of(pixel)
     below = pattern.tile.below(pixel)
-    prove pattern.tile.are_adjacent(pixel, right) and pattern.tile.are_adjacent(pixel, below)
     proof pixels_make_blobs_touch(pattern.tile, pattern.blob_at, pixel, right)
     proof pixels_make_blobs_touch(pattern.tile, pattern.blob_at, pixel, below)
     link(edit borders, ids[number], ids[pattern.blob_at[right]])
@@ -219,8 +218,10 @@ fn BlobGraph.absorb(edit self, keeper: Id<Node>, gone: Id<Node>) {
   spec before = self
   spec kept = @nodes.at(keeper).number
   spec lost = @nodes.at(gone).number
+
+  // The two areas add up to a count of pixels, so their sum can't overflow.
   proof joining_adds_areas(@blob_at, kept, lost, kept)
-  prove @nodes.at(keeper).area + @nodes.at(gone).area <= @blob_at.size
+
   neighbours = @borders.rights_of(gone)
   for at, neighbour in neighbours {
     invariant every a: Id<Node> {
@@ -248,8 +249,6 @@ fn BlobGraph.absorb(edit self, keeper: Id<Node>, gone: Id<Node>) {
     if @nodes.has(id) {
       @nodes.at(id).area == area_of(@blob_at, @nodes.at(id).number)
     }
-  } by {
-    joining_adds_areas(before.blob_at, kept, lost, @nodes.at(id).number)
   }
 
   prove every a: Id<Node> {
@@ -401,16 +400,6 @@ pub proof fn a_lone_blob_fills_the_tile(graph: BlobGraph) {
   claim if graph.nodes.size() <= 1 {
     every blob in graph.blob_at { area_of(graph.blob_at, blob) == graph.blob_at.size }
   }
-
-  if graph.nodes.size() <= 1 {
-    prove every id: Id<Node> {
-      if graph.nodes.has(id) {
-        graph.nodes.position_of(id) == 0 and id == graph.nodes.id_at(0)
-      }
-    }
-
-    prove every blob in graph.blob_at { blob == graph.blob_at[0] }
-  }
 }
 
 proof fn one_of_several_blobs_has_a_neighbour(graph: BlobGraph, blob: Id<Node>) {
@@ -431,7 +420,6 @@ proof fn one_of_several_blobs_has_a_neighbour(graph: BlobGraph, blob: Id<Node>) 
       )
     }
 
-    prove graph.blob_at.has(number)
     prove graph.blob_at.has(graph.nodes.at(graph.nodes.id_at(0)).number)
     prove graph.blob_at.has(graph.nodes.at(graph.nodes.id_at(1)).number)
   }

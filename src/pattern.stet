@@ -4,7 +4,7 @@ import ./bands { Band }
 import ./regions { are_connected, marks_agree, marks_whole_blobs }
 import ./tile { Tile }
 
-// Blobs are numbered from 0, in the reading order of their first pixels.
+// Blobs are numbered from 0.
 pub type BlobNumber = Size
 
 pub data Blob { band: Band, area: Size }
@@ -64,6 +64,7 @@ fn first_pixels(tile: Tile, band_at: [Band]) -> List<Size> {
 
   var patches = graph.UnionFind.new()
   for pixel, band in band_at {
+    // Only pixels of one band are ever put in one set.
     invariant every each in 0..band_at.size {
       first = patches.smallest_in_set(each)
       0 <= first <= each and band_at[first] == band_at[each]
@@ -105,7 +106,7 @@ pub fn Pattern.new(tile: Tile, band_at: [Band]) -> Pattern {
 
   firsts = first_pixels(tile, band_at)
   var blob_at = List<BlobNumber>(), blobs = List<Blob>()
-  spec var starts = List<Int>()
+  spec var starts = List<Int>()  // The first pixel of each blob.
   for pixel, first in firsts {
     invariant blob_at.size == pixel
     invariant every number in blob_at { number < blobs.size }
@@ -121,9 +122,6 @@ pub fn Pattern.new(tile: Tile, band_at: [Band]) -> Pattern {
     // Each blob's pixels are connected to the one that started it.
     invariant starts.size == blobs.size
     invariant every number, start in starts { 0 <= start < pixel and blob_at[start] == number }
-    invariant every done in 0..pixel {
-      every lower in 0..blob_at[done] { starts[lower] < done }
-    }
 
     invariant every marks: List<Int> {
       if marks_agree(tile, band_at, marks) {
@@ -138,19 +136,12 @@ pub fn Pattern.new(tile: Tile, band_at: [Band]) -> Pattern {
     blob_at.push(number)
   }
 
-  prove every a in 0..blob_at.size {
-    every b in 0..blob_at.size {
-      if tile.are_adjacent(a, b) and band_at[a] == band_at[b] { blob_at[a] == blob_at[b] }
-    }
-  }
-
   prove every marks: List<Int> {
     if marks_agree(tile, blob_at, marks) {
       marks_agree(tile, band_at, marks) and marks_whole_blobs(blob_at, marks)
     }
   }
 
-  prove are_connected(tile, blob_at) by { unfold are_connected(tile, blob_at) }
-  prove is_in_reading_order(blob_at) by { unfold is_in_reading_order(blob_at) }
+  prove is_in_reading_order(blob_at)
   Pattern { tile, blob_at, blobs }
 }

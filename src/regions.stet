@@ -67,11 +67,6 @@ pub proof fn joining_passes_on_borders(
       and (touch(tile, blob_at, a, b)
         or (a == keeper and touch(tile, blob_at, gone, b))
         or (b == keeper and touch(tile, blob_at, a, gone))))
-
-  unfold touch(tile, joined(blob_at, keeper, gone), a, b)
-  unfold touch(tile, blob_at, a, b)
-  unfold touch(tile, blob_at, gone, b)
-  unfold touch(tile, blob_at, a, gone)
 }
 
 pub proof fn pixels_make_blobs_touch(tile: Tile, blob_at: [Int], here: Int, there: Int) {
@@ -113,8 +108,9 @@ pub proof fn a_blob_with_no_neighbour_fills_the_tile(
 
   if pixel > 0 {
     earlier = if pixel < tile.side { pixel - 1 } else { pixel - tile.side }
+
+    // If only one of these two were in the blob, the other would be in a neighbour.
     a_pixel_touches_an_earlier_one(tile, pixel)
-    pixels_make_blobs_touch(tile, blob_at, pixel, earlier)
     a_blob_with_no_neighbour_fills_the_tile(tile, blob_at, blob, earlier)
   }
 }

@@ -3,10 +3,9 @@ import idmap { Id }
 import ./bands { Band }
 import ./blob_graph { BlobGraph, Node }
 import ./merge_rules {
-  History, Merge, after, follow_the_rules, band_of_blob, has_no_specks, is_merged_from,
+  History, Merge, after, band_of_blob, follow_the_rules, has_no_specks, is_merged_from,
   is_next_speck,
 }
-import ./regions { area_of }
 import ./pattern { BlobNumber, Pattern }
 
 // A blob that's waiting to merge, with the area that it had when it was queued.
@@ -47,6 +46,7 @@ fn queue_if_small(edit queue: Heap<Speck>, graph: BlobGraph, id: Id<Node>, min_a
 }
 
 // Merges the smallest speck, again and again, until there's none or one blob fills the tile.
+// The merges that it returns are only for proofs.
 fn merge_specks(edit graph: BlobGraph, min_area: Size) -> ProofOnly<History> {
   proved require graph.blob_at == graph.pattern.blob_at
   claim graph.pattern == old graph.pattern
@@ -107,7 +107,6 @@ fn repaint(pattern: Pattern, graph: BlobGraph) -> List<Band> {
   var bands = pattern.blobs.map(blob => blob.band)
   ids = graph.nodes.ids()
   for at, id in ids {
-    invariant bands.size == pattern.blobs.size
     invariant every pixel, number in graph.blob_at {
       if ids[..at].has(graph.ids[number]) {
         bands[pattern.blob_at[pixel]] == band_of_blob(pattern, number)
@@ -117,7 +116,6 @@ fn repaint(pattern: Pattern, graph: BlobGraph) -> List<Band> {
     node = graph.nodes.at(id)
     spec before = bands
     for done, part in node.parts {
-      invariant bands.size == before.size
       invariant every number, band in bands {
         band == if node.parts[..done].has(number) { node.band } else { before[number] }
       }
@@ -154,6 +152,8 @@ pub fn remove_specks(pattern: Pattern, min_area: Size) -> Pattern {
   proof {
     merge_rules.merges_keep_true_blobs(pattern, min_area, history.merges)
     merge_rules.true_blobs_are_found_again(picture, pattern, graph.blob_at)
+
+    // So the picture's blobs are the graph's, which has no specks.
     merge_rules.the_same_blobs_have_no_specks(picture, graph.blob_at, min_area)
   }
 

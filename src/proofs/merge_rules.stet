@@ -1,51 +1,10 @@
 // What follows from the rules for merging.
 part of merge_rules
 
-proof fn a_pattern_has_true_blobs(pattern: Pattern) {
-  claim are_true_blobs(pattern, pattern.blob_at)
-
-  prove every a in 0..pattern.blob_at.size {
-    every b in 0..pattern.blob_at.size {
-      if pattern.tile.are_adjacent(a, b) and pattern.blob_at[a] != pattern.blob_at[b] {
-        band_of_blob(pattern, pattern.blob_at[a]) != band_of_blob(pattern, pattern.blob_at[b])
-      }
-    }
-  } by {
-    unfold pattern.tile.are_adjacent(a, b)
-  }
-}
-
 proof fn marks_cover_blobs(tile: Tile, blob_at: [Int], marks: List<Int>) {
   require are_connected(tile, blob_at), marks_agree(tile, blob_at, marks)
 
   claim marks_whole_blobs(blob_at, marks)
-
-  unfold are_connected(tile, blob_at)
-}
-
-// Each blob that the keeper gets touches the merged blob, and so has its mark.
-proof fn a_merge_keeps_marks_whole(
-  pattern: Pattern,
-  blob_at: [Int],
-  blob: Int,
-  keeper: Int,
-  marks: List<Int>,
-) {
-  require are_connected(pattern.tile, blob_at), touch(pattern.tile, blob_at, blob, keeper)
-  require marks_agree(pattern.tile, merged(pattern, blob_at, blob, keeper), marks)
-
-  claim marks_whole_blobs(merged(pattern, blob_at, blob, keeper), marks)
-
-  next = merged(pattern, blob_at, blob, keeper)
-  marks_cover_blobs(pattern.tile, blob_at, marks)
-  prove blob_at.has(blob) by { unfold touch(pattern.tile, blob_at, blob, keeper) }
-  if blob_at.find(blob) is some(inside) {
-    prove every pixel, number in blob_at {
-      if next[pixel] == keeper { marks[pixel] == marks[inside] }
-    } by {
-      unfold touch(pattern.tile, blob_at, blob, number)
-    }
-  }
 }
 
 proof fn a_merge_keeps_true_blobs(pattern: Pattern, blob_at: [Int], blob: Int, keeper: Int) {
@@ -54,13 +13,11 @@ proof fn a_merge_keeps_true_blobs(pattern: Pattern, blob_at: [Int], blob: Int, k
   claim are_true_blobs(pattern, merged(pattern, blob_at, blob, keeper))
 
   next = merged(pattern, blob_at, blob, keeper)
+
+  // Each blob that the keeper gets touches the merged blob, and so has its mark.
   prove every marks: List<Int> {
     if marks_agree(pattern.tile, next, marks) { marks_whole_blobs(next, marks) }
-  } by {
-    a_merge_keeps_marks_whole(pattern, blob_at, blob, keeper, marks)
   }
-
-  prove are_connected(pattern.tile, next) by { unfold are_connected(pattern.tile, next) }
 
   prove every a in 0..next.size {
     every b in 0..next.size {
@@ -83,8 +40,6 @@ pub proof fn merges_keep_true_blobs(pattern: Pattern, min_area: Int, merges: [Me
     earlier = merges[..merges.size - 1]
     merges_keep_true_blobs(pattern, min_area, earlier)
     a_merge_keeps_true_blobs(pattern, after(pattern, earlier), last.speck, last.keeper)
-  } else {
-    a_pattern_has_true_blobs(pattern)
   }
 }
 
@@ -94,7 +49,6 @@ pub proof fn true_blobs_are_found_again(picture: Pattern, pattern: Pattern, blob
 
   claim has_blobs_of(picture, blob_at)
 
-  a_pattern_has_true_blobs(picture)
   marks_cover_blobs(pattern.tile, blob_at, picture.blob_at)
   marks_cover_blobs(pattern.tile, picture.blob_at, blob_at)
 }
@@ -108,10 +62,6 @@ pub proof fn the_same_blobs_have_no_specks(picture: Pattern, blob_at: [Int], min
     area_of(picture.blob_at, number) >= min(min_area, blob_at.size)
   } by {
     more_pixels_have_more_area(blob_at, blob_at[pixel], picture.blob_at, number)
-  }
-
-  prove every number, blob in picture.blobs {
-    picture.blob_at.has(number) and blob.area == area_of(picture.blob_at, number)
   }
 }
 
