@@ -12,10 +12,12 @@
 
 ## Rules that must always hold
 1. Every noise value gets a band from 0 to 3, and a higher value never gets a lower band.
-2. Every pixel belongs to exactly one blob, and the picture shows it in that blob's color.
+2. Every pixel belongs to exactly one blob, which is one connected patch, and the picture shows it
+   in that blob's color.
 3. There are no specks: every blob is at least the minimum area, unless the whole tile is smaller.
 4. No two touching blobs share a color.
-5. A merged blob goes to its largest neighbour, and a tie goes to the lowest blob number.
+5. A merged blob goes to its largest neighbour, and a tie goes to the lowest blob number. A blob
+   that's big enough never changes color.
 6. The same seed and options always give the same file.
 7. The report tells the truth about the picture.
 

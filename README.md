@@ -24,7 +24,7 @@ The report goes to standard error. For woodland.svg, it's:
 | `-c`, `--colors` | Four different opaque colors, as hex digits or CSS names, from the lowest band up | woodland |
 | `--size` | The tile's width and height, from 1 to 65,535 pixels | 512 |
 | `--seed` | Chooses the design, from 0 to 2^64 - 1 | 1 |
-| `-m`, `--min-area` | The smallest blob, in pixels | a thousandth of the tile |
+| `-m`, `--min-area` | The smallest blob, in pixels | a thousandth of the tile, rounded up |
 | `-w`, `--weights` | How much of each color. Only the proportions matter, and 0 leaves a color out | 1,1,1,1 |
 | `-o`, `--out` | The file to save, which is replaced whole or not at all | standard output |
 
@@ -36,17 +36,33 @@ about a minute and 8 GB.
 
 **Proved**
 - Every noise value gets a band from 0 to 3, and a higher value never gets a lower band.
-- Every pixel belongs to exactly one blob, and a blob's area is the number of its pixels.
+- Every pixel belongs to exactly one blob. A blob is one connected patch, and its area is the number
+  of its pixels. Blobs are numbered in the reading order of their first pixels.
 - No two touching blobs share a color, even across the tile's edges.
-- A merge goes to the largest of the blob's recorded neighbours, and a tie to the lowest number.
-  That those records match the pixels, and that the pixels are repainted to match, is only tested.
+- Every blob is at least the minimum area, unless the whole tile is smaller. That's the minimum that
+  was asked for, or else a thousandth of the tile, rounded up.
+- The finished pixels are just what this gives: the smallest speck goes to its largest neighbour,
+  with ties to the lowest number, again and again until no speck is left. The speck's other
+  neighbours of that color join them, and nothing else changes. Areas and neighbours are those of
+  the pixels at the time of each merge.
+- A blob that's big enough keeps its color in every pixel, and merging brings in no new color.
+- Merging always finishes, and can't crash unless memory runs out.
+- The report is made from the pattern that was drawn, and its shares come from true counts of each
+  color's pixels.
 
-**Checked on every run**
-- Every blob is at least the minimum area, unless the whole tile is smaller. The finished pixels are
-  measured again before anything is written.
+These proofs are about pixels, and stop where the pattern is turned into outlines and text. They
+begin once the options are read, and rely on the claims of Stet's libraries. What "connected",
+"touch" and "merge" mean in them is in src/regions.stet and src/merge_rules.stet.
+
+**Checked as it runs**
+- No rule above depends on a check at run time. Making the noise, placing the cuts, drawing and
+  reporting aren't proved free of crashes, so a bad index or an overflow there would stop the
+  program.
 
 **Only tested**
-- Each blob is one connected patch, and merging gives the same pixels as a slow, plain model.
 - The SVG has one path for each blob, shows each pixel in its blob's color, and has no gaps.
-- The bands meet the weights, the report matches the picture, and the noise has no seam.
+- The options are read as described, and the seed and the weights reach the design.
+- The bands meet the weights, and the noise has no seam.
+- The report's percentages, blob count and smallest blob match the picture.
 - The same seed and options give the same file.
+- The file is replaced whole or not at all.
