@@ -1,7 +1,7 @@
 // These tests run the real main on a simulated machine.
 import server/scenarios { CommandResult, check_all_or_nothing, read_file, run_command }
-import ./edges { Point }
 import ./samples { flood_fill, winding_number }
+import ./viewer { View, polygons_of }
 
 fn with_tool(scene: fn()) {
   scenarios.run(main, autostart: false, files: [("old.svg", "an older picture")], scene)
@@ -86,22 +86,6 @@ test "whatever fails, the file is the old picture or the new one" with scenarios
   with_tool(() => check_all_or_nothing("--size 8 -o old.svg"))
 }
 
-// Reads the polygons of one `<path>` line.
-fn polygons_of(path: Str) -> List<List<Point>> {
-  data = path.cut_text(" d=\"M").1?.strip_suffix("z\"/>") else panic("not a path: {path}")
-  data.split_text("zM").map(polygon => {
-    numbers =
-      polygon.replace("l", " ").words().map(word => word.to_int() else panic("not a number"))
-    var points = List<Point>(), pen = Point { x: 0, y: 0 }
-    for step in numbers.chunks(2) {
-      pen = Point { x: pen.x + step[0], y: pen.y + step[1] }
-      points.push(pen)
-    }
-
-    points
-  })
-}
-
 // Returns the position of the one path that covers each pixel's center.
 fn path_at_each_pixel(paths: [Str], side: Int) -> List<Int> {
   var path_at = List.filled(side * side, -1)
@@ -146,5 +130,20 @@ test "the picture keeps the rules when it's read back, and the report is true" w
 
     expect lines[5].starts_with("{paths.size} blob")
     expect lines[5].contains("the smallest of {areas.min() else 0} pixel")
+  })
+}
+
+test "a viewer shows every blob at the minimum area or more" with scenarios {
+  with_tool(() => {
+    picture = run_command("--size 32 -m 2").stdout
+    view = View(picture, 1.0)
+    paths = picture.lines().filter(line => line.starts_with("<path"))
+    var shown = List.filled(paths.size, 0)
+    for pixel, position in path_at_each_pixel(paths, 32) {
+      color = view.color_of_pixel(32, pixel) else "none"
+      shown[position] += Int(paths[position].contains("fill=\"{color}\""))
+    }
+
+    expect shown.filter(area => area < 2) == []
   })
 }

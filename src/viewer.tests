@@ -1,0 +1,96 @@
+// A small SVG viewer for tests, which paints fills and strokes in the order that a real one does.
+// It expects a tag on each line, and panics at one that it doesn't know.
+import ./edges { Point }
+import ./samples { winding_number }
+
+// A fill, or a stroke that reaches this far to each side of the outline.
+type Brush = fill | stroke(F64)
+
+type Coat { polygons: List<List<Point>>, color: Text, brush: Brush }
+
+// The coats of paint, from the bottom up. Lengths are in the units of the viewBox.
+pub type View { coats: List<Coat>, screen_pixel: F64 }
+
+fn attribute(tag: Str, name: Str) -> Str? { (try tag.cut_text(" {name}=\"").1).cut('"').0 }
+
+fn number_in(text: Str?) -> F64 { text?.to_float() else panic("not a number") }
+
+// Reads the polygons of one `<path>` line.
+pub fn polygons_of(path: Str) -> List<List<Point>> {
+  data = path.cut_text(" d=\"M").1?.strip_suffix("z\"/>") else panic("not a path: {path}")
+  data.split_text("zM").map(polygon => {
+    numbers =
+      polygon.replace("l", " ").words().map(word => word.to_int() else panic("not a number"))
+    var points = List<Point>(), pen = Point { x: 0, y: 0 }
+    for step in numbers.chunks(2) {
+      pen = Point { x: pen.x + step[0], y: pen.y + step[1] }
+      points.push(pen)
+    }
+
+    points
+  })
+}
+
+// Shows a picture at `zoom` times its own size.
+pub fn View.new(picture: Str, zoom: F64) -> View {
+  tags = picture.lines()
+  units = number_in(attribute(tags[0], "viewBox")?.words().last())
+  var view = View { coats: [], screen_pixel: units / number_in(attribute(tags[0], "width")) / zoom }
+  _ = view.paint(tags, 0, 1.0)
+  view
+}
+
+// Paints the element that starts on this line, and returns the line after it.
+fn View.paint(edit self, tags: [Str], line: Int, inherited_width: F64) -> Int {
+  tag = tags[line]
+  width = attribute(tag, "stroke-width").map(text => number_in(text)) else inherited_width
+  var next = line + 1
+  match tag.cut(' ').0 {
+    "<svg" | "<g" => {
+      while not tags[next].starts_with("</") { next = @paint(tags, next, width) }
+      next += 1
+    }
+    "<use" => {
+      id = attribute(tag, "xlink:href")?.strip_prefix("#") else panic("no link: {tag}")
+      used = tags.find_where(other => attribute(other, "id") == id) else panic("no {id}")
+      _ = @paint(tags, used, width)
+    }
+    "<path" => {
+      polygons = polygons_of(tag)
+      @coats.push(Coat { polygons, color: attribute(tag, "fill") else "#000000", brush: :fill })
+      if attribute(tag, "stroke") is some(color) and width > 0.0 {
+        is_on_screen = attribute(tag, "vector-effect") == "non-scaling-stroke"
+        reach = width / 2.0 * if is_on_screen { @screen_pixel } else { 1.0 }
+        @coats.push(Coat { polygons, color, brush: :stroke(reach) })
+      }
+    }
+    else => panic("not a known tag: {tag}")
+  }
+
+  next
+}
+
+fn distance_to_side(a: Point, b: Point, x: F64, y: F64) -> F64 {
+  (side_x, side_y) = (F64(b.x - a.x), F64(b.y - a.y))
+  (from_x, from_y) = (x - F64(a.x), y - F64(a.y))
+  along = (from_x * side_x + from_y * side_y) / (side_x * side_x + side_y * side_y)
+  nearest = along.clamp(0.0, 1.0)
+  (from_x - nearest * side_x).hypot(from_y - nearest * side_y)
+}
+
+fn Coat.covers(self, x: F64, y: F64) -> Bool {
+  :stroke(reach) = @brush else return winding_number(@polygons, x, y) != 0
+  for polygon in @polygons {
+    for i, corner in polygon {
+      if distance_to_side(corner, polygon[(i + 1) % polygon.size], x, y) < reach { return true }
+    }
+  }
+
+  false
+}
+
+// Returns the color that's on top at the center of one of the tile's pixels.
+pub fn View.color_of_pixel(self, side: Int, pixel: Int) -> Text? {
+  (x, y) = (F64(pixel % side * 10 + 5), F64(pixel / side * 10 + 5))
+  @coats.last_where(coat => coat.covers(x, y)).map(coat => coat.color)
+}
