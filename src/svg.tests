@@ -1,4 +1,5 @@
-import ./samples { sketch }
+import ./samples { Scatter, bands_of, sketch }
+import ./viewer { View }
 
 test "a hole is part of its blob's path" {
   expect draw(sketch("000 030 000"), Palette.woodland()) == """
@@ -13,4 +14,29 @@ test "a hole is part of its blob's path" {
 test "a blob that the tile's edge cuts is still one path" {
   picture = draw(sketch("101 000 101"), Palette.woodland())
   expect picture.count("<path") == 2 and picture.count("M") == 5
+}
+
+const zooms = [0.25, 1.0, 8.0]
+
+test "a viewer shows each pixel in its blob's color, at any zoom" (scatter: Scatter) {
+  pattern = scatter.pattern()
+  palette = Palette.woodland()
+  for zoom in zooms {
+    view = View(draw(pattern, palette), zoom)
+    for pixel, band in bands_of(pattern) {
+      expect view.color_of_pixel(scatter.side, pixel) == palette.hex(band)
+    }
+  }
+}
+
+test "no background shows along an outline, at any zoom" (scatter: Scatter) {
+  pattern = scatter.pattern()
+  for zoom in zooms {
+    view = View(draw(pattern, Palette.woodland()), zoom)
+    for polygons in outline.outlines(pattern) {
+      for polygon in polygons {
+        expect polygon.all(corner => view.hides_background_at(corner))
+      }
+    }
+  }
 }

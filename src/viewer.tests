@@ -94,3 +94,12 @@ pub fn View.color_of_pixel(self, side: Int, pixel: Int) -> Text? {
   (x, y) = (F64(pixel % side * 10 + 5), F64(pixel / side * 10 + 5))
   @coats.last_where(coat => coat.covers(x, y)).map(coat => coat.color)
 }
+
+// A viewer blends the background into a screen pixel unless one shape's paint covers all of it.
+// This tries the one that's centered on a point, near the middle of each of its sides.
+pub fn View.hides_background_at(self, point: Point) -> Bool {
+  reach = 0.49 * @screen_pixel
+  @coats.any(coat => [(reach, 0.0), (-reach, 0.0), (0.0, reach), (0.0, -reach)].all(((dx, dy)) => {
+    coat.covers(F64(point.x) + dx, F64(point.y) + dy)
+  }))
+}
