@@ -30,4 +30,5 @@
   blobs.
 - Areas and shares count pixels. The outlines are smoothed by less than half a pixel, so a path's own
   area can be a little more or less than its blob's.
-- Each path has a hairline stroke of its own color, so that no background shows between blobs.
+- Under the paths lies a linked copy of them with thin strokes, so that no background shows between
+  blobs. An editor lists it as a clone.

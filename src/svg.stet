@@ -19,8 +19,6 @@ fn path_data(polygons: [Polygon]) -> Text {
   data
 }
 
-// A viewer blends each path's edge with the background, which would show as a pale line between
-// blobs. A stroke that's a hairline at any zoom covers that.
 fn path(polygons: [Polygon], color: Str) -> Html {
   """
     <path fill="{color}" stroke="{color}" vector-effect="non-scaling-stroke" d="{path_data(polygons)}"/>
@@ -28,6 +26,9 @@ fn path(polygons: [Polygon], color: Str) -> Html {
     """
 }
 
+// A viewer blends each path's edge with the background, which would show as a pale line between
+// blobs. So the blobs are painted twice: first with strokes that are a screen pixel wide, to cover
+// the background, and then on top with none, since a stroke would spill over the next blob.
 pub fn draw(pattern: Pattern, palette: Palette) -> Text uses nothing {
   var paths = List<Html>()
   for number, polygons in outline.outlines(pattern) {
@@ -37,8 +38,11 @@ pub fn draw(pattern: Pattern, palette: Palette) -> Text uses nothing {
   side = pattern.tile.side
   units = side * units_per_pixel
   picture: Html = """
-    <svg xmlns="http://www.w3.org/2000/svg" width="{side}" height="{side}" viewBox="0 0 {units} {units}" stroke-linejoin="round">
-    {paths}</svg>
+    <svg xmlns="http://www.w3.org/2000/svg" xmlns:xlink="http://www.w3.org/1999/xlink" width="{side}" height="{side}" viewBox="0 0 {units} {units}" stroke-linejoin="round" stroke-width="0">
+    <use xlink:href="#blobs" stroke-width="1"/>
+    <g id="blobs">
+    {paths}</g>
+    </svg>
 
     """
   picture.text()

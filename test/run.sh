@@ -10,7 +10,7 @@ set -eu
 cmp saved.svg printed.svg
 
 # A designer may keep only the seed, so a change to what it draws has to be a deliberate one.
-test "$(cksum < saved.svg)" = "4058439890 130521"
+test "$(cksum < saved.svg)" = "447354487 130645"
 
 # A large tile. The second color's tiny weight breaks it into thousands of specks, which all merge.
 "$PROGRAM" --size 4096 --weights 1,0.002,1,2 --min-area 5000 -o large.svg 2> report
