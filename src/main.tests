@@ -147,3 +147,12 @@ test "a viewer shows every blob at the minimum area or more" with scenarios {
     expect shown.filter(area => area < 2) == []
   })
 }
+
+test "weights give the same picture as whole numbers and as fractions" with scenarios {
+  with_tool(() => {
+    whole = run_command("--size 75 --seed 3 -w 4,3,2,1")
+    fractions = run_command("--size 75 --seed 3 -w 0.4,0.3,0.2,0.1")
+    expect fractions.stderr == whole.stderr
+    expect fractions == whole
+  })
+}
