@@ -1,3 +1,5 @@
+import decimal
+
 test "a value on a cut gets the band above it" {
   cuts = [-0.5, 0.0, 0.5]
   values = [-F64.infinity(), -0.6, -0.5, -0.1, 0.0, 0.4, 0.5, F64.infinity()]
@@ -34,4 +36,24 @@ test "weights can't be negative, all zero or endless" {
 test "weights are read from four numbers" {
   expect Weights.read("1, 2,0,0.5") == Weights { of_band: [1.0, 2.0, 0.0, 0.5] }
   expect Weights.read(each("", "1,2,3", "1,2,3,4,5", "1,2,3,x", "1,2,3,-4", "1,2,3,nan")) is none
+}
+
+type Zeros = Int where 0 <= it <= 18
+
+test "only the proportions of the weights matter" (amounts: [u16; 4], factor: u32, zeros: Zeros) {
+  plain = Weights.read(amounts.map(amount => "{amount}").join(","))
+  expect (plain is none) == amounts.all(amount => amount == 0)
+
+  scaled = amounts.map(amount => Int(amount) * (Int(factor) + 1))
+  expect Weights.read(scaled.map(amount => decimal.text(amount, zeros)).join(",")) == plain
+  expect Weights.read(scaled.map(amount => "{amount}e{zeros}").join(",")) == plain
+}
+
+test "weights are read in the proportions that were written" (amounts: [u16; 4], zeros: Zeros) {
+  total = amounts.sum(amount => Int(amount))
+  if total == 0 { return }
+
+  written = amounts.map(amount => decimal.text(amount, zeros)).join(",")
+  weights = Weights.read(written) else panic("{written} was refused")
+  for band, amount in amounts { expect weights.share(band) == F64(amount) / F64(total) }
 }
