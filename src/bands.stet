@@ -1,4 +1,6 @@
 // Cuts a field of noise into four bands, one for each color.
+import big { Nat }
+import decimal
 import sorted
 
 pub const band_count = 4
@@ -20,10 +22,39 @@ pub Weights is FromText {
   misfit = "must be four numbers that are 0 or more and not all 0, as in 1,2,3,1.5"
 
   fn read(text: Str) -> Weights? {
-    [a, b, c, d] = text.split(',').map(word => word.trim().to_float()) else return none
-    of_band = [try a, try b, try c, try d]
+    amounts = try read_in_lowest_terms(text)
+    [a, b, c, d] = amounts else return none
+    of_band = [a, b, c, d]
     if are_weights(of_band) { Weights { of_band } } else { none }
   }
+}
+
+// Reads "0.4,0.3,0.1" or "80,60,20" as [4, 3, 1]. It works on the digits, since a float would round
+// 0.1, and the same proportions could then give another picture.
+fn read_in_lowest_terms(text: Str) -> List<F64>? {
+  var numbers = List<decimal.Written>(), amounts = List<Nat>()
+  for word in text.split(',') { numbers.push(try decimal.split(word.trim())) }
+
+  finest_place = try numbers.map(number => number.scale()).min()
+  for number in numbers { amounts.push(try in_whole_units(number, finest_place)) }
+
+  var divisor = Nat.zero(), terms = List<F64>()
+  for amount in amounts { divisor = divisor.gcd(amount) }
+  for amount in amounts {
+    division = try amount.div_rem(divisor)  // This is none if all of them are 0.
+    terms.push(try division.quotient.to_integer().to_float())
+  }
+
+  terms
+}
+
+// Returns how many times 10^place goes into the number, or none if it's negative or far too long.
+fn in_whole_units(number: decimal.Written, place: Int) -> Nat? {
+  zeros = number.scale() - place
+  if zeros > big.max_decimal_digits { return none }
+
+  units = try Nat.parse_decimal(number.digits() + "0".repeat(zeros))
+  if number.is_negative and not units.is_zero() { none } else { units }
 }
 
 // Returns the part of the tile, from 0 to 1, that the band should cover.

@@ -34,8 +34,14 @@ test "weights can't be negative, all zero or endless" {
 }
 
 test "weights are read from four numbers" {
-  expect Weights.read("1, 2,0,0.5") == Weights { of_band: [1.0, 2.0, 0.0, 0.5] }
+  expect Weights.read("1, 2,0,0.5") == Weights { of_band: [2.0, 4.0, 0.0, 1.0] }
+  expect Weights.read("+1,.5,-0,1.e1") == Weights { of_band: [2.0, 1.0, 0.0, 20.0] }
   expect Weights.read(each("", "1,2,3", "1,2,3,4,5", "1,2,3,x", "1,2,3,-4", "1,2,3,nan")) is none
+}
+
+test "weights are refused if they're too far apart for a float" {
+  expect Weights.read("1e308,1e308,0,0") == Weights { of_band: [1.0, 1.0, 0.0, 0.0] }
+  expect Weights.read("1,1,1,{each("1e309", "1e-309", "1e99999999999", "1e-99999999999")}") is none
 }
 
 type Zeros = Int where 0 <= it <= 18
