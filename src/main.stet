@@ -63,6 +63,15 @@ fn main() -> u8 {
     }
   }
 
+  // It's the design for the seed and the weights, merged to that minimum and no further.
+  claim before svg.draw(drawn, _) {
+    any cli.read<Options>(_, _, _, _, _) returned asked {
+      tile = Tile { side: asked.size }
+      unmerged = Pattern(tile, bands.cut(field.generate(tile, asked.seed), asked.weights))
+      is_merged_from(drawn, unmerged, asked.min_area else default_min_area(tile))
+    }
+  }
+
   // The report is about the pattern that was drawn.
   claim before report.describe(described, colors, _) { svg.draw(described, colors) returned _ }
 
