@@ -30,7 +30,7 @@ The report goes to standard error. For woodland.svg, it's:
 
 It exits with 2 for a bad option, and with 1 if the picture can't be written. It needs 32 bytes of
 memory for each pixel: a tile of 4,096 takes about 3 seconds and 0.5 GB, and one of 16,384 takes
-about a minute and 8 GB.
+about a minute and 8 GB. If memory runs out, it exits with 102, or the system kills it.
 
 ## How sure it is
 
@@ -44,11 +44,12 @@ about a minute and 8 GB.
 - The finished pixels are just what this gives: the smallest speck goes to its largest neighbour,
   with ties to the lowest number, again and again until no speck is left. The speck's other
   neighbours of that color join them, and nothing else changes. Areas and neighbours are those of
-  the pixels at the time of each merge.
+  the pixels at the time of each merge, and a blob keeps its number until the merging ends.
+- What's merged is the noise for the seed, size and weights that were asked for.
 - A blob that's big enough keeps its color in every pixel, and merging brings in no new color.
 - Merging always finishes, and can't crash unless memory runs out.
-- The report is made from the pattern that was drawn, and its shares come from true counts of each
-  color's pixels.
+- The report is given the pattern that was drawn, and each color's pixels are counted correctly.
+  Turning those counts into the shares that it prints is only tested.
 
 These proofs are about pixels, and stop where the pattern is turned into outlines and text. They
 begin once the options are read, and rely on the claims of Stet's libraries. What "connected",
@@ -60,8 +61,10 @@ begin once the options are read, and rely on the claims of Stet's libraries. Wha
   program.
 
 **Only tested**
-- The SVG has one path for each blob, shows each pixel in its blob's color, and has no gaps.
-- The options are read as described, and the seed and the weights reach the design.
+- The SVG has one path for each blob, shows each pixel's center in its blob's color, and lets no
+  background through. The tests use a small viewer of their own.
+- The options are read as described, and weights in the same proportions give the same picture.
+- Another seed gives other noise.
 - The bands meet the weights, and the noise has no seam.
 - The report's percentages, blob count and smallest blob match the picture.
 - The same seed and options give the same file.
