@@ -13,7 +13,7 @@ test "blobs have a border just where their pixels touch" (scatter: Scatter) {
   pattern = scatter.pattern()
   var touching = Set<(Int, Int)>()
   for pixel, number in pattern.blob_at {
-    for other in pixels_around(scatter.side, pixel) {
+    for other in pixels_around(scatter.tile(), pixel) {
       if pattern.blob_at[other] != number { touching.add((number, pattern.blob_at[other])) }
     }
   }

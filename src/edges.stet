@@ -32,7 +32,8 @@ pub type Ring = List<Edge>
 
 // Returns none outside the tile, since the picture ends there.
 pub fn blob_at(pattern: Pattern, pixel: Point) -> BlobNumber? {
-  if not (0 <= pixel.x < pattern.tile.side and 0 <= pixel.y < pattern.tile.side) { return none }
+  size = pattern.tile.size
+  if not (0 <= pixel.x < size.width and 0 <= pixel.y < size.height) { return none }
   pattern.blob_at[pattern.tile.pixel_at(pixel.x, pixel.y)]
 }
 
@@ -65,7 +66,7 @@ pub fn trace_rings(pattern: Pattern) -> List<List<Ring>> {
   var rings = List.filled(pattern.blobs.size, List<Ring>())
   var traced_sides = List.filled(tile.area(), u8(0))
   for index, blob in pattern.blob_at {
-    pixel = Point { x: index % tile.side, y: index / tile.side }
+    pixel = Point { x: index % tile.size.width, y: index / tile.size.width }
     for heading in Heading.all {
       is_inner_side = blob_at(pattern, pixel.moved(heading.turned_left())) == blob
       if is_inner_side or (traced_sides[index] & heading.bit()) != 0 { continue }

@@ -5,7 +5,7 @@
 // hills of its own. Any two colors can meet at the cliff, as if one were painted over the other.
 import random
 import extra/perlin
-import ./tile { Tile }
+import ./extent { Extent }
 
 // Lengths are measured in tiles, so a seed gives the same design at every size.
 const warp_distance = 0.07
@@ -48,16 +48,16 @@ fn Layers.height_at(self, x: F64, y: F64) -> F64 {
 }
 
 // Returns the height at the center of each pixel.
-pub fn generate(tile: Tile, seed: u64) -> List<F64> {
-  claim result.size == tile.area()
+pub fn generate(size: Extent, seed: u64) -> List<F64> {
+  claim result.size == size.area()
 
   layers = Layers.new(seed)
-  side = F64(tile.side)
-  var heights = List.filled(tile.area(), 0.0)
-  heights.parallel_chunks(tile.side, (first, edit row) => {
-    y = first / tile.side
+  (width, height) = (F64(size.width), F64(size.height))
+  var heights = List.filled(size.area(), 0.0)
+  heights.parallel_chunks(size.width, (first, edit row) => {
+    y = first / size.width
     for x in 0..row.size {
-      row[x] = layers.height_at((F64(x) + 0.5) / side, (F64(y) + 0.5) / side)
+      row[x] = layers.height_at((F64(x) + 0.5) / width, (F64(y) + 0.5) / height)
     }
   })
 

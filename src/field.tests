@@ -7,20 +7,20 @@ test "the field repeats with the tile, so there's no seam" (seed: u64, across: u
 }
 
 test "a seed always gives the same field, and the next seed gives another" (seed: u64) {
-  tile = Tile { side: 8 }
-  expect generate(tile, seed) == generate(tile, seed)
-  expect generate(tile, seed) != generate(tile, seed +% 1)
+  size = Extent.square(8)
+  expect generate(size, seed) == generate(size, seed)
+  expect generate(size, seed) != generate(size, seed +% 1)
 }
 
 test "a larger tile has the same design" {
-  small = generate(Tile { side: 4 }, 7)
-  large = generate(Tile { side: 12 }, 7)
+  small = generate(Extent.square(4), 7)
+  large = generate(Extent.square(12), 7)
   for pixel, height in small {
-    expect height == large[Tile { side: 12 }.pixel_at(pixel % 4 * 3 + 1, pixel / 4 * 3 + 1)]
+    expect height == large[(pixel / 4 * 3 + 1) * 12 + pixel % 4 * 3 + 1]
   }
 }
 
 test "a tile has plenty of both lowland and highland" {
-  heights = generate(Tile { side: 32 }, u64(each(0..20)))
+  heights = generate(Extent.square(32), u64(each(0..20)))
   expect 300 < heights.count(height => height > cliff_height / 2.0) < 724
 }

@@ -4,6 +4,7 @@
 import cli
 import io
 import ./bands { Weights }
+import ./extent { Extent, Side }
 import ./field
 import ./merge_rules { is_merged_from }
 import ./palette { Palette }
@@ -11,7 +12,7 @@ import ./pattern { Pattern }
 import ./report
 import ./specks
 import ./svg
-import ./tile { Side, Tile }
+import ./tile { Tile }
 
 // Makes a repeating tile of four-color camouflage, as SVG.
 data Options {
@@ -33,7 +34,7 @@ Options is cli.Cli {
 
 // Returns a thousandth of the tile, rounded up.
 fn default_min_area(tile: Tile) -> Size {
-  claim (result - 1) * 1000 < tile.side * tile.side <= result * 1000
+  claim (result - 1) * 1000 < tile.size.width * tile.size.height <= result * 1000
 
   tile.area().ceil_div(1000)
 }
@@ -44,11 +45,11 @@ fn design(tile: Tile, seed: u64, weights: Weights, min_area: Size) -> Pattern us
   claim every blob in result.blobs { blob.area >= min_area or blob.area == tile.area() }
   claim is_merged_from(
     result,
-    Pattern(tile, bands.cut(field.generate(tile, seed), weights)),
+    Pattern(tile, bands.cut(field.generate(tile.size, seed), weights)),
     min_area,
   )
 
-  band_at = bands.cut(field.generate(tile, seed), weights)
+  band_at = bands.cut(field.generate(tile.size, seed), weights)
   specks.remove_specks(Pattern(tile, band_at), min_area)
 }
 
@@ -57,7 +58,7 @@ fn main() -> u8 {
   claim before svg.draw(drawn, colors) {
     any cli.read<Options>(_, _, _, _, _) returned asked {
       least = asked.min_area else default_min_area(drawn.tile)
-      drawn.tile.side == asked.size
+      drawn.tile.size == Extent.square(asked.size)
         and colors == asked.colors
         and every blob in drawn.blobs { blob.area >= min(least, drawn.tile.area()) }
     }
@@ -66,8 +67,8 @@ fn main() -> u8 {
   // It's the design for the seed and the weights, merged to that minimum and no further.
   claim before svg.draw(drawn, _) {
     any cli.read<Options>(_, _, _, _, _) returned asked {
-      tile = Tile { side: asked.size }
-      unmerged = Pattern(tile, bands.cut(field.generate(tile, asked.seed), asked.weights))
+      tile = Tile { size: Extent.square(asked.size) }
+      unmerged = Pattern(tile, bands.cut(field.generate(tile.size, asked.seed), asked.weights))
       is_merged_from(drawn, unmerged, asked.min_area else default_min_area(tile))
     }
   }
@@ -76,7 +77,7 @@ fn main() -> u8 {
   claim before report.describe(described, colors, _) { svg.draw(described, colors) returned _ }
 
   options = cli.read<Options>("camo") catch e { return cli.report(e) }
-  tile = Tile { side: options.size }
+  tile = Tile { size: Extent.square(options.size) }
   min_area = options.min_area else default_min_area(tile)
   pattern = design(tile, options.seed, options.weights, min_area)
 

@@ -42,7 +42,8 @@ test "a tile that's smaller than the minimum area is one blob" with scenarios {
 
 test "the default minimum area is a thousandth of the tile, rounded up" {
   sides: List<Side> = [1, 31, 32, 100, 512, 65_535]
-  expect sides.map(side => default_min_area(Tile { side })) == [1, 1, 2, 10, 263, 4_294_837]
+  expect sides.map(side => default_min_area(Tile { size: Extent.square(side) }))
+    == [1, 1, 2, 10, 263, 4_294_837]
 }
 
 test "the default minimum area applies when none is given" with scenarios {
@@ -117,7 +118,7 @@ test "the picture keeps the rules when it's read back, and the report is true" w
     })
 
     // So each path is one whole patch of its color, and touches no other path of that color.
-    expect path_at == flood_fill(side, band_at)
+    expect path_at == flood_fill(Tile { size: Extent.square(side) }, band_at)
 
     areas = List.filled_by(paths.size, position => path_at.count(each => each == position))
     expect areas.all(area => area >= min_area)

@@ -1,5 +1,6 @@
 import random
 import ./bands
+import ./extent { Extent }
 import ./samples { Scatter, sketch, winding_number }
 import ./tile { Tile }
 
@@ -28,7 +29,8 @@ test "the staircase around a disc becomes a circle" {
     Int((F64(pixel % 40) - 19.5).hypot(F64(pixel / 40) - 19.5) < 15.0)
   })
 
-  for point in outlines(Pattern(Tile { side: 40 }, band_at.map(band => bands.Band(band))))[1][0] {
+  tile = Tile { size: Extent.square(40) }
+  for point in outlines(Pattern(tile, band_at.map(band => bands.Band(band))))[1][0] {
     expect 146.0 < F64(point.x - 200).hypot(F64(point.y - 200)) < 152.0
   }
 }
@@ -37,8 +39,8 @@ test "each pixel's center is inside its own blob's outline, and no other" (scatt
   pattern = scatter.pattern()
   for number, polygons in outlines(pattern) {
     for pixel, owner in pattern.blob_at {
-      x = F64(pixel % scatter.side * 10 + 5)
-      y = F64(pixel / scatter.side * 10 + 5)
+      x = F64(pixel % scatter.width * 10 + 5)
+      y = F64(pixel / scatter.width * 10 + 5)
       expect winding_number(polygons, x, y) == Int(owner == number)
     }
   }
@@ -46,13 +48,13 @@ test "each pixel's center is inside its own blob's outline, and no other" (scatt
 
 test "the outlines cover the tile, with no gap and no overlap" (scatter: Scatter) {
   shapes = outlines(scatter.pattern())
-  side = scatter.side * 10
-  expect shapes.sum(polygons => polygons.sum(twice_the_area)) == 2 * side * side
+  (width, height) = (scatter.width * 10, scatter.height * 10)
+  expect shapes.sum(polygons => polygons.sum(twice_the_area)) == 2 * width * height
 
   var rng = random.new(1)
   for _ in 0..100 {
-    x = rng.float() * F64(side)
-    y = rng.float() * F64(side)
+    x = rng.float() * F64(width)
+    y = rng.float() * F64(height)
     expect shapes.map(polygons => winding_number(polygons, x, y)).filter(turns => turns != 0) == [1]
   }
 }

@@ -13,7 +13,7 @@ test "pixels that meet only at a corner are in different blobs" {
 test "a tile of one pixel is one blob" { expect sketch("3").blobs == [Blob { band: 3, area: 1 }] }
 
 test "the blobs are those that a flood fill finds" (scatter: Scatter) {
-  expected = flood_fill(scatter.side, scatter.bands())
+  expected = flood_fill(scatter.tile(), scatter.bands())
   pattern = scatter.pattern()
   expect pattern.blob_at.map(number => Int(number)) == expected
   expect pattern.blobs.size == Set.of(expected).size

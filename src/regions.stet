@@ -107,7 +107,7 @@ pub proof fn a_blob_with_no_neighbour_fills_the_tile(
   claim (blob_at[pixel] == blob) == (blob_at[0] == blob)
 
   if pixel > 0 {
-    earlier = if pixel < tile.side { pixel - 1 } else { pixel - tile.side }
+    earlier = if pixel < tile.size.width { pixel - 1 } else { pixel - tile.size.width }
 
     // If only one of these two were in the blob, the other would be in a neighbour.
     a_pixel_touches_an_earlier_one(tile, pixel)

@@ -2,13 +2,15 @@
 import random
 import ./bands { Band }
 import ./edges { Point }
+import ./extent { Extent }
 import ./pattern { Pattern }
 import ./tile { Tile }
 
 // Reads a picture such as "01 23", which has a word for each row and a digit for each band.
 pub fn sketch(rows: Str) -> Pattern {
   band_at = rows.bytes.filter(byte => byte != ' ').map(digit => Band(Int(digit - '0')))
-  Pattern(Tile { side: rows.words().count() }, band_at)
+  height = rows.words().count()
+  Pattern(Tile { size: Extent { width: band_at.size / height, height } }, band_at)
 }
 
 pub fn bands_of(pattern: Pattern) -> List<Band> {
@@ -18,24 +20,27 @@ pub fn bands_of(pattern: Pattern) -> List<Band> {
 pub type SmallSide = Int where 1 <= it <= 9
 
 // Random pixels, which have far more specks, ties and pinched corners than noise does.
-pub data Scatter { side: SmallSide, highest_band: Band, seed: u64 }
+pub data Scatter { width: SmallSide, height: SmallSide, highest_band: Band, seed: u64 }
+
+pub fn Scatter.tile(self) -> Tile { Tile { size: Extent { width: @width, height: @height } } }
 
 pub fn Scatter.bands(self) -> List<Band> {
   var rng = random.new(@seed), band_at = List<Band>()
-  for _ in 0..@side * @side { band_at.push(rng.below(@highest_band + 1)) }
+  for _ in 0..@width * @height { band_at.push(rng.below(@highest_band + 1)) }
   band_at
 }
 
-pub fn Scatter.pattern(self) -> Pattern { Pattern(Tile { side: @side }, @bands()) }
+pub fn Scatter.pattern(self) -> Pattern { Pattern(@tile(), @bands()) }
 
-pub fn pixels_around(side: Int, pixel: Int) -> List<Int> {
+pub fn pixels_around(tile: Tile, pixel: Int) -> List<Int> {
+  (width, height) = (tile.size.width, tile.size.height)
   [(1, 0), (-1, 0), (0, 1), (0, -1)].map(((dx, dy)) => {
-    (pixel / side + dy).floor_mod(side) * side + (pixel % side + dx).floor_mod(side)
+    (pixel / width + dy).floor_mod(height) * width + (pixel % width + dx).floor_mod(width)
   })
 }
 
 // Returns each pixel's blob number.
-pub fn flood_fill(side: Int, band_at: [Band]) -> List<Int> {
+pub fn flood_fill(tile: Tile, band_at: [Band]) -> List<Int> {
   var blob_at = List.filled(band_at.size, -1), count = 0
   for start in 0..band_at.size {
     if blob_at[start] >= 0 { continue }
@@ -43,7 +48,7 @@ pub fn flood_fill(side: Int, band_at: [Band]) -> List<Int> {
     while waiting.pop() is some(pixel) {
       if blob_at[pixel] >= 0 or band_at[pixel] != band_at[start] { continue }
       blob_at[pixel] = count
-      waiting.append(pixels_around(side, pixel))
+      waiting.append(pixels_around(tile, pixel))
     }
 
     count += 1

@@ -1,5 +1,6 @@
 import ./bands { Band }
 import ./samples { Scatter, bands_of, flood_fill, pixels_around, sketch }
+import ./tile { Tile }
 
 test "a speck takes the color of its largest neighbour" {
   expect remove_specks(sketch("0111 0121 0111 0111"), 2) == sketch("0111 0111 0111 0111")
@@ -30,8 +31,8 @@ test "a blob that's big enough never loses a pixel" (scatter: Scatter) {
 }
 
 // Follows the spec on the pixels themselves, and measures everything again after each merge.
-fn merge_slowly(side: Int, take band_at: List<Band>, min_area: Int) -> List<Band> {
-  var blob_at = flood_fill(side, band_at)
+fn merge_slowly(tile: Tile, take band_at: List<Band>, min_area: Int) -> List<Band> {
+  var blob_at = flood_fill(tile, band_at)
   loop {
     areas = List.filled_by(blob_at.size, number => blob_at.count(each => each == number))
     small = blob_at.filter(number => areas[number] < min_area)
@@ -39,7 +40,7 @@ fn merge_slowly(side: Int, take band_at: List<Band>, min_area: Int) -> List<Band
 
     var around = List<Int>()
     for pixel, number in blob_at {
-      if number == speck { around.append(pixels_around(side, pixel)) }
+      if number == speck { around.append(pixels_around(tile, pixel)) }
     }
 
     around.retain(pixel => blob_at[pixel] != speck)
@@ -48,7 +49,7 @@ fn merge_slowly(side: Int, take band_at: List<Band>, min_area: Int) -> List<Band
       if number == speck { band_at[pixel] = band_at[into] }
     }
 
-    patch_at = flood_fill(side, band_at)
+    patch_at = flood_fill(tile, band_at)
     for pixel, patch in patch_at {
       if patch == patch_at[into] { blob_at[pixel] = blob_at[into] }
     }
@@ -57,7 +58,7 @@ fn merge_slowly(side: Int, take band_at: List<Band>, min_area: Int) -> List<Band
 
 test "merging matches a slow model" (scatter: Scatter) {
   for min_area in [1, 2, 3, 5, 9, 20, 82] {
-    expected = merge_slowly(scatter.side, scatter.bands(), min_area)
+    expected = merge_slowly(scatter.tile(), scatter.bands(), min_area)
     expect bands_of(remove_specks(scatter.pattern(), min_area)) == expected
   }
 }

@@ -35,10 +35,10 @@ pub fn draw(pattern: Pattern, palette: Palette) -> Text uses nothing {
     paths.push(path(polygons, palette.hex(pattern.blobs[number].band)))
   }
 
-  side = pattern.tile.side
-  units = side * units_per_pixel
+  (width, height) = (pattern.tile.size.width, pattern.tile.size.height)
+  view_box = "0 0 {width * units_per_pixel} {height * units_per_pixel}"
   picture: Html = """
-    <svg xmlns="http://www.w3.org/2000/svg" xmlns:xlink="http://www.w3.org/1999/xlink" width="{side}" height="{side}" viewBox="0 0 {units} {units}" stroke-linejoin="round" stroke-width="0">
+    <svg xmlns="http://www.w3.org/2000/svg" xmlns:xlink="http://www.w3.org/1999/xlink" width="{width}" height="{height}" viewBox="{view_box}" stroke-linejoin="round" stroke-width="0">
     <use xlink:href="#blobs" stroke-width="1"/>
     <g id="blobs">
     {paths}</g>

@@ -19,6 +19,11 @@ test "a blob that the tile's edge cuts is still one path" {
   expect picture.count("<path") == 2 and picture.count("M") == 5
 }
 
+test "an oblong picture has its tile's width and height" {
+  expect draw(sketch("000 000"), Palette.woodland())
+    .contains(` width="3" height="2" viewBox="0 0 30 20" `)
+}
+
 const zooms = [0.25, 1.0, 8.0]
 
 test "a viewer shows each pixel in its blob's color, at any zoom" (scatter: Scatter) {
@@ -27,7 +32,7 @@ test "a viewer shows each pixel in its blob's color, at any zoom" (scatter: Scat
   for zoom in zooms {
     view = View(draw(pattern, palette), zoom)
     for pixel, band in bands_of(pattern) {
-      expect view.color_of_pixel(scatter.side, pixel) == palette.hex(band)
+      expect view.color_of_pixel(scatter.width, pixel) == palette.hex(band)
     }
   }
 }

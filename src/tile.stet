@@ -1,28 +1,26 @@
-// The square of pixels that a pattern fills. It repeats, so its opposite edges touch.
-
-// Blobs are found with a structure that numbers the pixels in 32 bits.
-pub type Side = Int where 1 <= it <= 65_535
+// The rectangle of pixels that a pattern fills. It repeats, so its opposite edges touch.
+import ./extent { Extent }
 
 // Pixels are numbered from 0, in reading order.
-pub data Tile { side: Side }
+pub data Tile { size: Extent }
 
-pub fn Tile.area(self) -> Size { @side * @side }
+pub fn Tile.area(self) -> Size { @size.area() }
 
-pub fn Tile.pixel_at(self, x: Int, y: Int) -> Size { y * @side + x }
+pub fn Tile.pixel_at(self, x: Int, y: Int) -> Size { y * @size.width + x }
 
 pub fn Tile.right_of(self, pixel: Size) -> Size {
   require pixel < @area()
-  claim result == pixel / @side * @side + (pixel + 1) % @side
+  claim result == pixel / @size.area() + (pixel + 1) % @size.width
   claim result < @area()
 
-  if (pixel + 1) % @side == 0 { pixel + 1 - @side } else { pixel + 1 }
+  if (pixel + 1) % @size.width == 0 { pixel + 1 - @size.width } else { pixel + 1 }
 }
 
 pub fn Tile.below(self, pixel: Size) -> Size {
   require pixel < @area()
-  claim result == (pixel + @side) % @area()
+  claim result == (pixel + @size.width) % @area()
 
-  if pixel + @side < @area() { pixel + @side } else { pixel + @side - @area() }
+  if pixel + @size.width < @area() { pixel + @size.width } else { pixel + @size.width - @area() }
 }
 
 // True if two pixels share a side, which may be on the tile's edge.
@@ -37,12 +35,21 @@ pub spec fn Tile.are_adjacent(self, a: Int, b: Int) -> Bool {
 pub proof fn a_pixel_touches_an_earlier_one(tile: Tile, pixel: Int) {
   require 0 < pixel < tile.area()
 
-  claim tile.are_adjacent(pixel, if pixel < tile.side { pixel - 1 } else { pixel - tile.side })
+  spec width = tile.size.width
+  claim tile.are_adjacent(pixel, if pixel < width { pixel - 1 } else { pixel - width })
 }
 
 test "neighbours wrap around the edges" {
-  tile = Tile { side: 3 }
+  tile = Tile { size: Extent.square(3) }
   expect List.filled_by(9, pixel => tile.right_of(pixel)) == [1, 2, 0, 4, 5, 3, 7, 8, 6]
   expect List.filled_by(9, pixel => tile.below(pixel)) == [3, 4, 5, 6, 7, 8, 0, 1, 2]
-  expect Tile { side: 1 }.right_of(0) == 0 and Tile { side: 1 }.below(0) == 0
+
+  dot = Tile { size: Extent.square(1) }
+  expect dot.right_of(0) == 0 and dot.below(0) == 0
+}
+
+test "an oblong tile wraps at its own width and height" {
+  tile = Tile { size: Extent { width: 3, height: 2 } }
+  expect List.filled_by(6, pixel => tile.right_of(pixel)) == [1, 2, 0, 4, 5, 3]
+  expect List.filled_by(6, pixel => tile.below(pixel)) == [3, 4, 5, 0, 1, 2]
 }

@@ -34,7 +34,7 @@ pub fn polygons_of(path: Str) -> List<List<Point>> {
 // Shows a picture at `zoom` times its own size.
 pub fn View.new(picture: Str, zoom: F64) -> View {
   tags = picture.lines()
-  units = number_in(attribute(tags[0], "viewBox")?.words().last())
+  units = number_in(attribute(tags[0], "viewBox")?.words().get(2))
   var view = View { coats: [], screen_pixel: units / number_in(attribute(tags[0], "width")) / zoom }
   _ = view.paint(tags, 0, 1.0)
   view
@@ -90,8 +90,8 @@ fn Coat.covers(self, x: F64, y: F64) -> Bool {
 }
 
 // Returns the color that's on top at the center of one of the tile's pixels.
-pub fn View.color_of_pixel(self, side: Int, pixel: Int) -> Text? {
-  (x, y) = (F64(pixel % side * 10 + 5), F64(pixel / side * 10 + 5))
+pub fn View.color_of_pixel(self, width: Int, pixel: Int) -> Text? {
+  (x, y) = (F64(pixel % width * 10 + 5), F64(pixel / width * 10 + 5))
   @coats.last_where(coat => coat.covers(x, y)).map(coat => coat.color)
 }
 
