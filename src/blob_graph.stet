@@ -117,18 +117,26 @@ pub fn BlobGraph.new(pattern: Pattern) -> BlobGraph {
     }
 
     invariant every done in 0..pixel {
-      here = ids[pattern.blob_at[done]]
-      right = ids[pattern.blob_at[pattern.tile.right_of(done)]]
-      below = ids[pattern.blob_at[pattern.tile.below(done)]]
-      (here == right or borders.has(here, right)) and (here == below or borders.has(here, below))
+      if pattern.tile.right_of(done) is some(right) {
+        are_same_or_linked(borders, ids[pattern.blob_at[done]], ids[pattern.blob_at[right]])
+      }
     }
 
-    right = pattern.tile.right_of(pixel)
-    below = pattern.tile.below(pixel)
-    proof pixels_make_blobs_touch(pattern.tile, pattern.blob_at, pixel, right)
-    proof pixels_make_blobs_touch(pattern.tile, pattern.blob_at, pixel, below)
-    link(edit borders, ids[number], ids[pattern.blob_at[right]])
-    link(edit borders, ids[number], ids[pattern.blob_at[below]])
+    invariant every done in 0..pixel {
+      if pattern.tile.below(done) is some(below) {
+        are_same_or_linked(borders, ids[pattern.blob_at[done]], ids[pattern.blob_at[below]])
+      }
+    }
+
+    if pattern.tile.right_of(pixel) is some(right) {
+      proof pixels_make_blobs_touch(pattern.tile, pattern.blob_at, pixel, right)
+      link(edit borders, ids[number], ids[pattern.blob_at[right]])
+    }
+
+    if pattern.tile.below(pixel) is some(below) {
+      proof pixels_make_blobs_touch(pattern.tile, pattern.blob_at, pixel, below)
+      link(edit borders, ids[number], ids[pattern.blob_at[below]])
+    }
   }
 
   prove every here in 0..pattern.blob_at.size {
@@ -147,6 +155,10 @@ pub fn BlobGraph.new(pattern: Pattern) -> BlobGraph {
     blob_at: proof_only(pattern.blob_at),
     ids: proof_only(ids),
   }
+}
+
+spec fn are_same_or_linked(borders: Borders, a: Id<Node>, b: Id<Node>) -> Bool {
+  a == b or borders.has(a, b)
 }
 
 // Records that two blobs touch, unless they're the same blob.

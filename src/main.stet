@@ -12,12 +12,13 @@ import ./pattern { Pattern }
 import ./report
 import ./specks
 import ./svg
-import ./tile { Tile }
+import ./tile { Repeat, Tile }
 
-// Makes a repeating tile of four-color camouflage, as SVG.
+// Makes a tile of four-color camouflage, as SVG.
 data Options {
   colors: Palette = Palette.woodland(),  // four colors, as hex digits or CSS names
   size: Side = 512,  // the tile's width and height, in pixels
+  repeat: Repeat = :both,  // which edges touch: both, across, down or none
   seed: u64 = 1,  // each seed gives a different design
   min_area: Size?,  // the smallest blob, in pixels (default: a thousandth of the tile)
   weights: Weights = Weights { of_band: [1.0; 4] },  // how much of each color
@@ -27,6 +28,7 @@ data Options {
 Options is cli.Cli {
   colors as "-c --colors A,B,C,D",
   size as "--size PIXELS",
+  repeat as "--repeat WAY",
   min_area as "-m --min-area PIXELS",
   weights as "-w --weights A,B,C,D",
   out as "-o --out FILE"
@@ -54,11 +56,11 @@ fn design(tile: Tile, seed: u64, weights: Weights, min_area: Size) -> Pattern us
 }
 
 fn main() -> u8 {
-  // What's drawn has the size, the colors and the minimum area that were asked for.
+  // What's drawn has the size, the edges, the colors and the minimum area that were asked for.
   claim before svg.draw(drawn, colors) {
     any cli.read<Options>(_, _, _, _, _) returned asked {
       least = asked.min_area else default_min_area(drawn.tile)
-      drawn.tile.size == Extent.square(asked.size)
+      drawn.tile == Tile { size: Extent.square(asked.size), repeat: asked.repeat }
         and colors == asked.colors
         and every blob in drawn.blobs { blob.area >= min(least, drawn.tile.area()) }
     }
@@ -67,7 +69,7 @@ fn main() -> u8 {
   // It's the design for the seed and the weights, merged to that minimum and no further.
   claim before svg.draw(drawn, _) {
     any cli.read<Options>(_, _, _, _, _) returned asked {
-      tile = Tile { size: Extent.square(asked.size) }
+      tile = Tile { size: Extent.square(asked.size), repeat: asked.repeat }
       unmerged = Pattern(tile, bands.cut(field.generate(tile.size, asked.seed), asked.weights))
       is_merged_from(drawn, unmerged, asked.min_area else default_min_area(tile))
     }
@@ -77,7 +79,7 @@ fn main() -> u8 {
   claim before report.describe(described, colors, _) { svg.draw(described, colors) returned _ }
 
   options = cli.read<Options>("camo") catch e { return cli.report(e) }
-  tile = Tile { size: Extent.square(options.size) }
+  tile = Tile { size: Extent.square(options.size), repeat: options.repeat }
   min_area = options.min_area else default_min_area(tile)
   pattern = design(tile, options.seed, options.weights, min_area)
 

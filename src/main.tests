@@ -1,7 +1,7 @@
 // These tests run the real main on a simulated machine.
 import server/scenarios { CommandResult, check_all_or_nothing, read_file, run_command }
 import ./samples { flood_fill, winding_number }
-import ./viewer { View, polygons_of }
+import ./viewer { View, attribute, polygons_of }
 
 fn with_tool(scene: fn()) {
   scenarios.run(main, autostart: false, files: [("old.svg", "an older picture")], scene)
@@ -62,6 +62,7 @@ test "a bad option is refused by name, and nothing is saved" with scenarios {
   (name, value) = each(
     ("--size", "0"),
     ("--size", "65536"),
+    ("--repeat", "sideways"),
     ("--seed", "-1"),
     ("--min-area", "-1"),
     ("--colors", "red,red,tan,black"),
@@ -108,8 +109,10 @@ test "the picture keeps the rules when it's read back, and the report is true" w
   side = 30
   colors = ["#111111", "#222222", "#333333", "#444444"]
   (seed, min_area, weights) = (each(1, 2, 3), each(0, 6, 70), each("1,1,1,1", "9,1,4,0.5"))
+  repeat = each(Repeat.all)
   with_tool(() => {
-    run = run_command("--size {side} --seed {seed} -m {min_area} -w {weights} -c 111,222,333,444")
+    shape = "--size {side} --repeat {repeat}"
+    run = run_command("{shape} --seed {seed} -m {min_area} -w {weights} -c 111,222,333,444")
     paths = run.stdout.lines().filter(line => line.starts_with("<path"))
     path_at = path_at_each_pixel(paths, side)
     band_at = path_at.map(position => {
@@ -118,7 +121,7 @@ test "the picture keeps the rules when it's read back, and the report is true" w
     })
 
     // So each path is one whole patch of its color, and touches no other path of that color.
-    expect path_at == flood_fill(Tile { size: Extent.square(side) }, band_at)
+    expect path_at == flood_fill(Tile { size: Extent.square(side), repeat }, band_at)
 
     areas = List.filled_by(paths.size, position => path_at.count(each => each == position))
     expect areas.all(area => area >= min_area)
@@ -155,5 +158,53 @@ test "weights give the same picture as whole numbers and as fractions" with scen
     fractions = run_command("--size 75 --seed 3 -w 0.4,0.3,0.2,0.1")
     expect fractions.stderr == whole.stderr
     expect fractions == whole
+  })
+}
+
+test "with no minimum, no pixel's color depends on which edges touch" with scenarios {
+  with_tool(() => {
+    both = View(run_command("--size 20 -m 0").stdout, 1.0)
+    other =
+      View(run_command("--size 20 -m 0 --repeat {each("across", "down", "none")}").stdout, 1.0)
+    for pixel in 0..400 {
+      expect other.color_of_pixel(20, pixel) == both.color_of_pixel(20, pixel)
+    }
+  })
+}
+
+// Returns the color and the data of each path.
+fn paths_in(picture: Str) -> Text {
+  paths = picture.lines().filter(line => line.starts_with("<path"))
+  paths.map(path => "{attribute(path, "fill") else ""} {attribute(path, "d") else ""}").join("\n")
+}
+
+test "blobs are found and merged by the edges that touch" with scenarios {
+  with_tool(() => {
+    expect paths_in(run_command("--size 5 --repeat both --seed 7 -m 3").stdout) == """
+      #5e4631 M0 0l10 0 0 5 5 5 2 5 -1 10 -1 5 -4 5 -1 10 0 5 -10 0zM45 10l5 0 0 10 -10 0 0 -5z
+      #23241f M10 0l40 0 0 10 -5 0 -5 5 0 5 -5 0 -4 5 -1 10 0 15 -20 0 0 -5 1 -10 4 -5 1 -5 1 -10 -2 -5 -5 -5z
+      #ab9e73 M35 20l15 0 0 10 -5 0 -10 10 -5 0 0 -5 1 -10z
+      #55683c M45 30l5 0 0 20 -20 0 0 -10 5 0z
+      """
+
+    expect paths_in(run_command("--size 5 --repeat across --seed 7 -m 3").stdout) == """
+      #ab9e73 M0 0l20 0 0 5 -5 5 -3 5 -3 10 -4 5 -5 0zM40 0l10 0 0 10 -5 0 -5 -5zM35 21l10 -1 5 0 0 10 -5 0 -10 10 -5 0 0 -5 1 -10z
+      #23241f M20 0l20 0 0 5 5 5 5 0 0 10 -5 0 -10 1 -4 4 -1 10 0 15 -30 0 0 -20 5 0 4 -5 3 -10 3 -5 5 -5z
+      #55683c M45 30l5 0 0 20 -20 0 0 -10 5 0z
+      """
+
+    expect paths_in(run_command("--size 5 --repeat down --seed 7 -m 3").stdout) == """
+      #5e4631 M0 0l10 0 0 5 5 5 2 5 -1 10 -1 5 -4 5 -1 10 0 5 -10 0z
+      #23241f M10 0l40 0 0 20 -5 0 -10 1 -4 4 -1 10 0 15 -20 0 0 -5 1 -10 4 -5 1 -5 1 -10 -2 -5 -5 -5z
+      #ab9e73 M35 21l10 -1 5 0 0 10 -5 0 -10 10 -5 0 0 -5 1 -10z
+      #55683c M45 30l5 0 0 20 -20 0 0 -10 5 0z
+      """
+
+    expect paths_in(run_command("--size 5 --repeat none --seed 7 -m 3").stdout) == """
+      #ab9e73 M0 0l20 0 0 5 -5 5 -3 5 -3 10 -4 5 -5 0z
+      #23241f M20 0l30 0 0 20 -5 0 -10 1 -4 4 -1 10 0 15 -30 0 0 -20 5 0 4 -5 3 -10 3 -5 5 -5z
+      #ab9e73 M35 21l10 -1 5 0 0 10 -5 0 -10 10 -5 0 0 -5 1 -10z
+      #55683c M45 30l5 0 0 20 -20 0 0 -10 5 0z
+      """
   })
 }

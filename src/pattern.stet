@@ -21,8 +21,14 @@ pub type Pattern {
   claim every number, blob in @blobs { blob.area == @blob_at.count(each => each == number) }
   // No two touching blobs share a color.
   claim every pixel in 0..@blob_at.size {
-    are_same_or_unlike(@blobs, @blob_at[pixel], @blob_at[@tile.right_of(pixel)])
-      and are_same_or_unlike(@blobs, @blob_at[pixel], @blob_at[@tile.below(pixel)])
+    if @tile.right_of(pixel) is some(right) {
+      are_same_or_unlike(@blobs, @blob_at[pixel], @blob_at[right])
+    }
+  }
+  claim every pixel in 0..@blob_at.size {
+    if @tile.below(pixel) is some(below) {
+      are_same_or_unlike(@blobs, @blob_at[pixel], @blob_at[below])
+    }
   }
   // Each blob is one connected patch, of at least one pixel.
   claim are_connected(@tile, @blob_at)
@@ -49,10 +55,15 @@ fn first_pixels(tile: Tile, band_at: [Band]) -> List<Size> {
   claim result.size == band_at.size
   claim every pixel, first in result { first <= pixel and band_at[first] == band_at[pixel] }
   claim every pixel in 0..band_at.size {
-    right = tile.right_of(pixel)
-    below = tile.below(pixel)
-    (band_at[pixel] != band_at[right] or result[pixel] == result[right])
-      and (band_at[pixel] != band_at[below] or result[pixel] == result[below])
+    if tile.right_of(pixel) is some(right) {
+      band_at[pixel] != band_at[right] or result[pixel] == result[right]
+    }
+  }
+
+  claim every pixel in 0..band_at.size {
+    if tile.below(pixel) is some(below) {
+      band_at[pixel] != band_at[below] or result[pixel] == result[below]
+    }
   }
 
   // Each pixel is connected to its first pixel, through pixels of its band.
@@ -71,15 +82,17 @@ fn first_pixels(tile: Tile, band_at: [Band]) -> List<Size> {
     }
 
     invariant every done in 0..pixel {
-      right = tile.right_of(done)
-      band_at[done] != band_at[right]
-        or patches.smallest_in_set(done) == patches.smallest_in_set(right)
+      if tile.right_of(done) is some(right) {
+        band_at[done] != band_at[right]
+          or patches.smallest_in_set(done) == patches.smallest_in_set(right)
+      }
     }
 
     invariant every done in 0..pixel {
-      below = tile.below(done)
-      band_at[done] != band_at[below]
-        or patches.smallest_in_set(done) == patches.smallest_in_set(below)
+      if tile.below(done) is some(below) {
+        band_at[done] != band_at[below]
+          or patches.smallest_in_set(done) == patches.smallest_in_set(below)
+      }
     }
 
     invariant every marks: List<Int> {
@@ -88,11 +101,15 @@ fn first_pixels(tile: Tile, band_at: [Band]) -> List<Size> {
       }
     }
 
-    right = tile.right_of(pixel)
-    below = tile.below(pixel)
-    prove tile.are_adjacent(pixel, right) and tile.are_adjacent(pixel, below)
-    if band_at[right] == band { _ = patches.union(pixel, right) }
-    if band_at[below] == band { _ = patches.union(pixel, below) }
+    if tile.right_of(pixel) is some(right) and band_at[right] == band {
+      prove tile.are_adjacent(pixel, right)
+      _ = patches.union(pixel, right)
+    }
+
+    if tile.below(pixel) is some(below) and band_at[below] == band {
+      prove tile.are_adjacent(pixel, below)
+      _ = patches.union(pixel, below)
+    }
   }
 
   patches.labels(band_at.size)

@@ -6,6 +6,12 @@ test "a blob carries on across the tile's edges" {
   expect pattern.blobs == [Blob { band: 1, area: 4 }, Blob { band: 0, area: 5 }]
 }
 
+test "a blob ends at an edge that touches no other" {
+  expect sketch("101 000 101", :across).blob_at == [0, 1, 0, 1, 1, 1, 2, 1, 2]
+  expect sketch("101 000 101", :down).blob_at == [0, 1, 2, 1, 1, 1, 0, 1, 2]
+  expect sketch("101 000 101", :neither).blob_at == [0, 1, 2, 1, 1, 1, 3, 1, 4]
+}
+
 test "pixels that meet only at a corner are in different blobs" {
   expect sketch("01 10").blob_at == [0, 1, 2, 3]
 }

@@ -4,13 +4,13 @@ import ./bands { Band }
 import ./edges { Point }
 import ./extent { Extent }
 import ./pattern { Pattern }
-import ./tile { Tile }
+import ./tile { Repeat, Tile }
 
 // Reads a picture such as "01 23", which has a word for each row and a digit for each band.
-pub fn sketch(rows: Str) -> Pattern {
+pub fn sketch(rows: Str, repeat: Repeat = :both) -> Pattern {
   band_at = rows.bytes.filter(byte => byte != ' ').map(digit => Band(Int(digit - '0')))
   height = rows.words().count()
-  Pattern(Tile { size: Extent { width: band_at.size / height, height } }, band_at)
+  Pattern(Tile { size: Extent { width: band_at.size / height, height }, repeat }, band_at)
 }
 
 pub fn bands_of(pattern: Pattern) -> List<Band> {
@@ -20,9 +20,17 @@ pub fn bands_of(pattern: Pattern) -> List<Band> {
 pub type SmallSide = Int where 1 <= it <= 9
 
 // Random pixels, which have far more specks, ties and pinched corners than noise does.
-pub data Scatter { width: SmallSide, height: SmallSide, highest_band: Band, seed: u64 }
+pub data Scatter {
+  width: SmallSide,
+  height: SmallSide,
+  repeat: Repeat,
+  highest_band: Band,
+  seed: u64,
+}
 
-pub fn Scatter.tile(self) -> Tile { Tile { size: Extent { width: @width, height: @height } } }
+pub fn Scatter.tile(self) -> Tile {
+  Tile { size: Extent { width: @width, height: @height }, repeat: @repeat }
+}
 
 pub fn Scatter.bands(self) -> List<Band> {
   var rng = random.new(@seed), band_at = List<Band>()
@@ -34,8 +42,11 @@ pub fn Scatter.pattern(self) -> Pattern { Pattern(@tile(), @bands()) }
 
 pub fn pixels_around(tile: Tile, pixel: Int) -> List<Int> {
   (width, height) = (tile.size.width, tile.size.height)
-  [(1, 0), (-1, 0), (0, 1), (0, -1)].map(((dx, dy)) => {
-    (pixel / width + dy).floor_mod(height) * width + (pixel % width + dx).floor_mod(width)
+  [(1, 0), (-1, 0), (0, 1), (0, -1)].filter_map(((dx, dy)) => {
+    (x, y) = (pixel % width + dx, pixel / width + dy)
+    if not (0 <= x < width or tile.repeat is :both | :across) { return none }
+    if not (0 <= y < height or tile.repeat is :both | :down) { return none }
+    y.floor_mod(height) * width + x.floor_mod(width)
   })
 }
 

@@ -18,6 +18,11 @@ test "a tie goes to the lowest number, whatever the colors" {
   expect remove_specks(sketch("111 103 333"), 2) == sketch("111 113 333")
 }
 
+test "a speck has no neighbour beyond an edge that touches no other" {
+  expect remove_specks(sketch("011222", :across), 2) == sketch("211222", :across)
+  expect remove_specks(sketch("011222", :down), 2) == sketch("111222", :down)
+}
+
 test "a tile under the minimum area becomes one blob" (scatter: Scatter) {
   expect remove_specks(scatter.pattern(), 100).blobs.size == 1
 }

@@ -1,55 +1,66 @@
-// The rectangle of pixels that a pattern fills. It repeats, so its opposite edges touch.
+// The rectangle of pixels that a pattern fills, and which of its pixels touch.
 import ./extent { Extent }
 
+// The ways that copies of the tile are laid, which decides whether its opposite edges touch.
+pub table Repeat | word: Str | wraps_across: Bool | wraps_down: Bool {
+  both           | "both"    | true               | true
+  across         | "across"  | true               | false
+  down           | "down"    | false              | true
+  neither        | "none"    | false              | false
+}
+
+pub Repeat is Shown {
+  fn text(self) -> Text { @word }
+}
+
+pub Repeat is FromText {
+  misfit = "must be both, across, down or none"
+
+  fn read(text: Str) -> Repeat? { Repeat.all.first_where(repeat => repeat.word == text) }
+}
+
 // Pixels are numbered from 0, in reading order.
-pub data Tile { size: Extent }
+pub data Tile { size: Extent, repeat: Repeat = :both }
 
 pub fn Tile.area(self) -> Size { @size.area() }
 
 pub fn Tile.pixel_at(self, x: Int, y: Int) -> Size { y * @size.width + x }
 
-pub fn Tile.right_of(self, pixel: Size) -> Size {
+// Returns none at the right edge, unless that touches the left one.
+pub fn Tile.right_of(self, pixel: Size) -> Size? {
   require pixel < @area()
-  claim result == pixel / @size.area() + (pixel + 1) % @size.width
-  claim result < @area()
+  claim (result is none) == (pixel % @size.width == @size.width - 1 and @repeat is :down | :neither)
+  claim if result is some(right) {
+    right == pixel / @size.width * @size.width + (pixel + 1) % @size.width and right < @area()
+  }
 
-  if (pixel + 1) % @size.width == 0 { pixel + 1 - @size.width } else { pixel + 1 }
+  if (pixel + 1) % @size.width != 0 { return pixel + 1 }
+  if @repeat.wraps_across { pixel + 1 - @size.width } else { none }
 }
 
-pub fn Tile.below(self, pixel: Size) -> Size {
+// Returns none at the bottom edge, unless that touches the top one.
+pub fn Tile.below(self, pixel: Size) -> Size? {
   require pixel < @area()
-  claim result == (pixel + @size.width) % @area()
+  claim (result is none)
+    == (pixel / @size.width == @size.height - 1 and @repeat is :across | :neither)
+  claim if result is some(below) { below == (pixel + @size.width) % @area() }
 
-  if pixel + @size.width < @area() { pixel + @size.width } else { pixel + @size.width - @area() }
+  if pixel + @size.width < @area() { return pixel + @size.width }
+  if @repeat.wraps_down { pixel + @size.width - @area() } else { none }
 }
 
-// True if two pixels share a side, which may be on the tile's edge.
+// True if two pixels share a side, which may be on two of the tile's edges that touch.
 pub spec fn Tile.are_adjacent(self, a: Int, b: Int) -> Bool {
   opaque
   0 <= a < @area()
     and 0 <= b < @area()
-    and (b == @right_of(a) or b == @below(a) or a == @right_of(b) or a == @below(b))
+    and (@right_of(a) == b or @below(a) == b or @right_of(b) == a or @below(b) == a)
 }
 
-// So the tile is all one piece.
+// So the tile is all one piece, even if none of its edges touch.
 pub proof fn a_pixel_touches_an_earlier_one(tile: Tile, pixel: Int) {
   require 0 < pixel < tile.area()
 
   spec width = tile.size.width
   claim tile.are_adjacent(pixel, if pixel < width { pixel - 1 } else { pixel - width })
-}
-
-test "neighbours wrap around the edges" {
-  tile = Tile { size: Extent.square(3) }
-  expect List.filled_by(9, pixel => tile.right_of(pixel)) == [1, 2, 0, 4, 5, 3, 7, 8, 6]
-  expect List.filled_by(9, pixel => tile.below(pixel)) == [3, 4, 5, 6, 7, 8, 0, 1, 2]
-
-  dot = Tile { size: Extent.square(1) }
-  expect dot.right_of(0) == 0 and dot.below(0) == 0
-}
-
-test "an oblong tile wraps at its own width and height" {
-  tile = Tile { size: Extent { width: 3, height: 2 } }
-  expect List.filled_by(6, pixel => tile.right_of(pixel)) == [1, 2, 0, 4, 5, 3]
-  expect List.filled_by(6, pixel => tile.below(pixel)) == [3, 4, 5, 0, 1, 2]
 }

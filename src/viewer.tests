@@ -11,7 +11,7 @@ type Coat { polygons: List<List<Point>>, color: Text, brush: Brush }
 // The coats of paint, from the bottom up. Lengths are in the units of the viewBox.
 pub type View { coats: List<Coat>, screen_pixel: F64 }
 
-fn attribute(tag: Str, name: Str) -> Str? { (try tag.cut_text(" {name}=\"").1).cut('"').0 }
+pub fn attribute(tag: Str, name: Str) -> Str? { (try tag.cut_text(" {name}=\"").1).cut('"').0 }
 
 fn number_in(text: Str?) -> F64 { text?.to_float() else panic("not a number") }
 
