@@ -36,14 +36,36 @@ test "the report gives the weights that were asked for" with scenarios {
 
 test "a tile that's smaller than the minimum area is one blob" with scenarios {
   with_tool(() => {
-    expect run_command("--size {each(1, 2, 3, 16)} -m 1000").stdout.count("<path") == 1
+    expect run_command("--size {each("1", "2", "3", "16", "1x40", "40x2")} -m 1000").stdout
+        .count("<path")
+      == 1
   })
 }
 
 test "the default minimum area is a thousandth of the tile, rounded up" {
-  sides: List<Side> = [1, 31, 32, 100, 512, 65_535]
-  expect sides.map(side => default_min_area(Tile { size: Extent.square(side) }))
+  sides: List<extent.Side> = [1, 31, 32, 100, 512, 65_535]
+  expect sides.map(side => default_min_area(Extent.square(side), Extent.square(side)))
     == [1, 1, 2, 10, 263, 4_294_837]
+}
+
+test "the default minimum area goes by the scale, unless the tile is smaller" {
+  sheet = Extent { width: 2440, height: 1220 }
+  expect default_min_area(sheet, Extent { width: 600, height: 300 }) == 180
+  expect default_min_area(sheet, Extent { width: 5000, height: 201 }) == 1005
+  expect default_min_area(sheet, Extent.square(5000)) == 2977
+}
+
+test "spelling out the defaults changes nothing" with scenarios {
+  (short, long) = each(
+    ("--size 40", "--size 40x40 --scale 40x40 --repeat both -m 2"),
+    ("--size 90x50", "--size 90x50 --scale 50 -m 3"),
+    ("--size 50x90", "--size 50x90 --scale 50 -m 3"),
+    ("--size 70 --scale 60x30", "--size 70 --scale 60x30 -m 2"),
+  )
+  with_tool(() => {
+    run = run_command(short)
+    expect run.exit_code == 0 and run == run_command(long)
+  })
 }
 
 test "the default minimum area applies when none is given" with scenarios {
@@ -62,6 +84,9 @@ test "a bad option is refused by name, and nothing is saved" with scenarios {
   (name, value) = each(
     ("--size", "0"),
     ("--size", "65536"),
+    ("--size", "512x0"),
+    ("--scale", "0"),
+    ("--scale", "5x65536"),
     ("--repeat", "sideways"),
     ("--seed", "-1"),
     ("--min-area", "-1"),
@@ -89,12 +114,13 @@ test "whatever fails, the file is the old picture or the new one" with scenarios
 }
 
 // Returns the position of the one path that covers each pixel's center.
-fn path_at_each_pixel(paths: [Str], side: Int) -> List<Int> {
-  var path_at = List.filled(side * side, -1)
+fn path_at_each_pixel(paths: [Str], size: Extent) -> List<Int> {
+  var path_at = List.filled(size.area(), -1)
   for position, path in paths {
     polygons = polygons_of(path)
     for pixel in 0..path_at.size {
-      if winding_number(polygons, F64(pixel % side * 10 + 5), F64(pixel / side * 10 + 5)) != 0 {
+      (x, y) = (pixel % size.width, pixel / size.width)
+      if winding_number(polygons, F64(x * 10 + 5), F64(y * 10 + 5)) != 0 {
         expect path_at[pixel] == -1
         path_at[pixel] = position
       }
@@ -106,29 +132,29 @@ fn path_at_each_pixel(paths: [Str], side: Int) -> List<Int> {
 }
 
 test "the picture keeps the rules when it's read back, and the report is true" with scenarios {
-  side = 30
+  (size, scale) = each((Extent.square(30), "30"), (Extent { width: 33, height: 13 }, "40x20"))
   colors = ["#111111", "#222222", "#333333", "#444444"]
   (seed, min_area, weights) = (each(1, 2, 3), each(0, 6, 70), each("1,1,1,1", "9,1,4,0.5"))
   repeat = each(Repeat.all)
   with_tool(() => {
-    shape = "--size {side} --repeat {repeat}"
+    shape = "--size {size} --scale {scale} --repeat {repeat}"
     run = run_command("{shape} --seed {seed} -m {min_area} -w {weights} -c 111,222,333,444")
     paths = run.stdout.lines().filter(line => line.starts_with("<path"))
-    path_at = path_at_each_pixel(paths, side)
+    path_at = path_at_each_pixel(paths, size)
     band_at = path_at.map(position => {
       band = colors.find_where(color => paths[position].contains("fill=\"{color}\""))
       bands.Band(band else panic("not one of the colors"))
     })
 
     // So each path is one whole patch of its color, and touches no other path of that color.
-    expect path_at == flood_fill(Tile { size: Extent.square(side), repeat }, band_at)
+    expect path_at == flood_fill(Tile { size, repeat }, band_at)
 
     areas = List.filled_by(paths.size, position => path_at.count(each => each == position))
     expect areas.all(area => area >= min_area)
 
     lines = run.stderr.lines()
     for band, color in colors {
-      share = F64(band_at.count(each => each == band)) * 100.0 / F64(side * side)
+      share = F64(band_at.count(each => each == band)) * 100.0 / F64(size.area())
       expect lines[band + 1].words().list()[..2].join(" ") == "{color} {share.to_fixed(1)}%"
     }
 
@@ -143,7 +169,7 @@ test "a viewer shows every blob at the minimum area or more" with scenarios {
     view = View(picture, 1.0)
     paths = picture.lines().filter(line => line.starts_with("<path"))
     var shown = List.filled(paths.size, 0)
-    for pixel, position in path_at_each_pixel(paths, 32) {
+    for pixel, position in path_at_each_pixel(paths, Extent.square(32)) {
       color = view.color_of_pixel(32, pixel) else "none"
       shown[position] += Int(paths[position].contains("fill=\"{color}\""))
     }
@@ -180,7 +206,7 @@ fn paths_in(picture: Str) -> Text {
 
 test "blobs are found and merged by the edges that touch" with scenarios {
   with_tool(() => {
-    expect paths_in(run_command("--size 5 --repeat both --seed 7 -m 3").stdout) == """
+    expect paths_in(run_command("--size 5x5 --scale 5 --repeat both --seed 7 -m 3").stdout) == """
       #5e4631 M0 0l10 0 0 5 5 5 2 5 -1 10 -1 5 -4 5 -1 10 0 5 -10 0zM45 10l5 0 0 10 -10 0 0 -5z
       #23241f M10 0l40 0 0 10 -5 0 -5 5 0 5 -5 0 -4 5 -1 10 0 15 -20 0 0 -5 1 -10 4 -5 1 -5 1 -10 -2 -5 -5 -5z
       #ab9e73 M35 20l15 0 0 10 -5 0 -10 10 -5 0 0 -5 1 -10z
