@@ -34,7 +34,8 @@ data Span { before: Int, after: Int, fraction: F64 }
 fn Axis.span_at(self, position: F64) -> Span {
   in_cells = position * F64(@cells) + @shift
   line = in_cells.floor()
-  before = (line.to_int() else panic("a position is finite")).floor_mod(@cells)
+  var before = line.to_int() else panic("a position is finite")
+  if not (0 <= before < @cells) { before = before.floor_mod(@cells) }  // Dividing is slow.
   Span {
     before,
     after: if before + 1 < @cells { before + 1 } else { 0 },
@@ -52,7 +53,10 @@ fn Octave.slope(self, column: Int, row: Int, dx: F64, dy: F64) -> F64 {
 }
 
 // Goes from `a` to `b` as `t` goes from 0 to 1, and is level at both ends.
-fn blend(a: F64, b: F64, t: F64) -> F64 { a + (b - a) * t * t * t * (t * (t * 6.0 - 15.0) + 10.0) }
+fn blend(a: F64, b: F64, t: F64) -> F64 {
+  eased = t * t * t * (t * (t * 6.0 - 15.0) + 10.0)
+  a + (b - a) * eased
+}
 
 fn Octave.sample(self, x: F64, y: F64) -> F64 {
   (columns, rows) = (@across.span_at(x), @down.span_at(y))
