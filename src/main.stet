@@ -9,6 +9,7 @@ import ./field
 import ./merge_rules { is_merged_from }
 import ./palette { Palette }
 import ./pattern { Pattern }
+import ./pixel_size { PixelSize }
 import ./report
 import ./specks
 import ./svg
@@ -20,6 +21,7 @@ data Options {
   size: Extent = Extent.square(512),  // the tile's width and height in pixels, or one for both
   scale: Extent?,  // the pixels that hold about 55 blobs (default: the tile's shorter side)
   repeat: Repeat = :both,  // which edges touch: both, across, down or none
+  pixel_size: PixelSize?,  // a pixel's real size, in mm, cm or in, as in 2.5mm
   seed: u64 = 1,  // each seed gives a different design
   min_area: Size?,  // the smallest blob, in pixels (default: a thousandth of the scale or tile)
   weights: Weights = Weights { of_band: [1.0; 4] },  // how much of each color
@@ -31,6 +33,7 @@ Options is cli.Cli {
   size as "--size WxH",
   scale as "--scale AxB",
   repeat as "--repeat WAY",
+  pixel_size as "--pixel-size LENGTH",
   min_area as "-m --min-area PIXELS",
   weights as "-w --weights A,B,C,D",
   out as "-o --out FILE"
@@ -66,19 +69,20 @@ fn design(tile: Tile, scale: Extent, seed: u64, weights: Weights, min_area: Size
 }
 
 fn main() -> u8 {
-  // What's drawn has the size, the edges, the colors and the minimum area that were asked for.
-  claim before svg.draw(drawn, colors) {
+  // What's drawn has the sizes, the edges, the colors and the minimum area that were asked for.
+  claim before svg.draw(drawn, colors, pixel_size) {
     any cli.read<Options>(_, _, _, _, _) returned asked {
       scale = asked.scale else default_scale(asked.size)
       least = asked.min_area else default_min_area(asked.size, scale)
       drawn.tile == Tile { size: asked.size, repeat: asked.repeat }
+        and pixel_size == asked.pixel_size
         and colors == asked.colors
         and every blob in drawn.blobs { blob.area >= min(least, drawn.tile.area()) }
     }
   }
 
   // It's the design for the scale, the seed and the weights, merged to that minimum and no further.
-  claim before svg.draw(drawn, _) {
+  claim before svg.draw(drawn, _, _) {
     any cli.read<Options>(_, _, _, _, _) returned asked {
       tile = Tile { size: asked.size, repeat: asked.repeat }
       scale = asked.scale else default_scale(asked.size)
@@ -89,7 +93,7 @@ fn main() -> u8 {
   }
 
   // The report is about the pattern that was drawn.
-  claim before report.describe(described, colors, _) { svg.draw(described, colors) returned _ }
+  claim before report.describe(described, colors, _) { svg.draw(described, colors, _) returned _ }
 
   options = cli.read<Options>("camo") catch e { return cli.report(e) }
   tile = Tile { size: options.size, repeat: options.repeat }
@@ -97,7 +101,7 @@ fn main() -> u8 {
   min_area = options.min_area else default_min_area(options.size, scale)
   pattern = design(tile, scale, options.seed, options.weights, min_area)
 
-  picture = svg.draw(pattern, options.colors)
+  picture = svg.draw(pattern, options.colors, options.pixel_size)
   io.save_or_print(options.out?.path(), add => add(picture)) catch e {
     return io.report(1, "camo: couldn't write the picture: {e}")
   }

@@ -88,6 +88,8 @@ test "a bad option is refused by name, and nothing is saved" with scenarios {
     ("--scale", "0"),
     ("--scale", "5x65536"),
     ("--repeat", "sideways"),
+    ("--pixel-size", "2"),
+    ("--pixel-size", "-1mm"),
     ("--seed", "-1"),
     ("--min-area", "-1"),
     ("--colors", "red,red,tan,black"),
@@ -231,6 +233,30 @@ test "blobs are found and merged by the edges that touch" with scenarios {
       #23241f M20 0l30 0 0 20 -5 0 -10 1 -4 4 -1 10 0 15 -30 0 0 -20 5 0 4 -5 3 -10 3 -5 5 -5z
       #ab9e73 M35 21l10 -1 5 0 0 10 -5 0 -10 10 -5 0 0 -5 1 -10z
       #55683c M45 30l5 0 0 20 -20 0 0 -10 5 0z
+      """
+  })
+}
+
+test "a pixel size changes the picture's width and height, and nothing else" with scenarios {
+  with_tool(() => {
+    plain = run_command("--size 30x20")
+    stdout = plain.stdout.replace(`width="30" height="20"`, `width="7.5cm" height="5cm"`)
+    expect run_command("--size 30x20 --pixel-size 0.25cm") == CommandResult { ..plain, stdout }
+    expect stdout != plain.stdout
+  })
+}
+
+test "a strip that's smaller than its scale and its minimum is one blob" with scenarios {
+  with_tool(() => {
+    run = run_command("--size 7x1 --scale 900 --repeat none --pixel-size 0.1in -m 99 -w 1,0,0,0")
+    expect run.stdout == """
+      <svg xmlns="http://www.w3.org/2000/svg" xmlns:xlink="http://www.w3.org/1999/xlink" width="0.7in" height="0.1in" viewBox="0 0 70 10" stroke-linejoin="round" stroke-width="0">
+      <use xlink:href="#blobs" stroke-width="1"/>
+      <g id="blobs">
+      <path fill="#23241f" stroke="#23241f" vector-effect="non-scaling-stroke" d="M0 0l70 0 0 10 -70 0z"/>
+      </g>
+      </svg>
+
       """
   })
 }

@@ -1,8 +1,10 @@
 // Draws a pattern as SVG, with one path for each blob.
 import markup
+import ./extent { Side }
 import ./outline { Polygon, units_per_pixel }
 import ./palette { Palette }
 import ./pattern { Pattern }
+import ./pixel_size { PixelSize }
 
 fn path_data(polygons: [Polygon]) -> Text {
   var data = ""
@@ -26,10 +28,15 @@ fn path(polygons: [Polygon], color: Str) -> Html {
     """
 }
 
+fn length(pixels: Side, pixel_size: PixelSize?) -> Text {
+  pixel_size?.length_of(pixels) else "{pixels}"
+}
+
 // A viewer blends each path's edge with the background, which would show as a pale line between
 // blobs. So the blobs are painted twice: first with strokes that are a screen pixel wide, to cover
 // the background, and then on top with none, since a stroke would spill over the next blob.
-pub fn draw(pattern: Pattern, palette: Palette) -> Text uses nothing {
+pub fn draw(pattern: Pattern, palette: Palette, pixel_size: PixelSize? = none) -> Text
+    uses nothing {
   var paths = List<Html>()
   for number, polygons in outline.outlines(pattern) {
     paths.push(path(polygons, palette.hex(pattern.blobs[number].band)))
@@ -38,7 +45,7 @@ pub fn draw(pattern: Pattern, palette: Palette) -> Text uses nothing {
   (width, height) = (pattern.tile.size.width, pattern.tile.size.height)
   view_box = "0 0 {width * units_per_pixel} {height * units_per_pixel}"
   picture: Html = """
-    <svg xmlns="http://www.w3.org/2000/svg" xmlns:xlink="http://www.w3.org/1999/xlink" width="{width}" height="{height}" viewBox="{view_box}" stroke-linejoin="round" stroke-width="0">
+    <svg xmlns="http://www.w3.org/2000/svg" xmlns:xlink="http://www.w3.org/1999/xlink" width="{length(width, pixel_size)}" height="{length(height, pixel_size)}" viewBox="{view_box}" stroke-linejoin="round" stroke-width="0">
     <use xlink:href="#blobs" stroke-width="1"/>
     <g id="blobs">
     {paths}</g>

@@ -18,3 +18,15 @@ tail -n 1 report | tr -d , > last_line
 read -r blobs _ _ _ _ smallest _ < last_line
 test "$smallest" -ge 5000
 test "$(grep -c '<path' large.svg)" = "$blobs"
+
+# A sheet of one color, at its real size.
+"$PROGRAM" --size 1220x610 --scale 300x100 --pixel-size 2.50mm -w 0,0,1,0 > sheet.svg 2> report
+grep -q 744,200 report
+cmp sheet.svg - <<'END'
+<svg xmlns="http://www.w3.org/2000/svg" xmlns:xlink="http://www.w3.org/1999/xlink" width="3050mm" height="1525mm" viewBox="0 0 12200 6100" stroke-linejoin="round" stroke-width="0">
+<use xlink:href="#blobs" stroke-width="1"/>
+<g id="blobs">
+<path fill="#55683c" stroke="#55683c" vector-effect="non-scaling-stroke" d="M0 0l12200 0 0 6100 -12200 0z"/>
+</g>
+</svg>
+END
