@@ -64,3 +64,12 @@ pub proof fn a_pixel_touches_an_earlier_one(tile: Tile, pixel: Int) {
   spec width = tile.size.width
   claim tile.are_adjacent(pixel, if pixel < width { pixel - 1 } else { pixel - width })
 }
+
+// So a sliver at a cut edge can't pass for part of a blob that's on the far side of the sheet.
+pub proof fn nothing_reaches_around_a_cut_edge(tile: Tile, a: Int, b: Int) {
+  require tile.are_adjacent(a, b)
+
+  spec width = tile.size.width
+  claim if tile.repeat is :down | :neither { -1 <= a % width - b % width <= 1 }
+  claim if tile.repeat is :across | :neither { -1 <= a / width - b / width <= 1 }
+}
