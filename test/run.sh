@@ -30,3 +30,19 @@ cmp sheet.svg - <<'END'
 </g>
 </svg>
 END
+
+# The design for a seed is kept at other shapes and scales too.
+"$PROGRAM" --size 700x300 --scale 200x100 --seed 7 --repeat across > oblong.svg
+test "$(cksum < oblong.svg)" = "2826241566 426068"
+
+# The longest tiles. Each is 64 scales long, and so has about 64 times 55 blobs, since only its
+# short edges are cut.
+for shape in "65535x64 --scale 1024x64 --repeat down" "64x65535 --scale 64x1024 --repeat across"; do
+  "$PROGRAM" --size $shape -o long.svg 2> report
+  tail -n 1 report | tr -d , > last_line
+  read -r blobs _ _ _ _ smallest _ < last_line
+  test "$blobs" -ge 3250
+  test "$blobs" -le 3750
+  test "$smallest" -ge 66
+  test "$(grep -c '<path' long.svg)" = "$blobs"
+done
