@@ -1,7 +1,9 @@
 # Notes
 
 ## Open questions about the spec
-None.
+- **Must a small scale cost no more for each pixel?** Here it costs more, since every blob takes
+  time and memory, and a small scale has many. README.md gives figures. The alternatives are a
+  lowest scale, or a leaner way to hold the blobs and write the file.
 
 ## Rules that must always hold
 These hold for every shape, scale and repeat.

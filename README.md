@@ -1,14 +1,16 @@
 # Four Color Camouflage Patterner
 
-Makes a square tile of four-color camouflage as SVG, with one path for each blob. It stacks layers
-of smooth noise, cuts them into four bands, and merges each blob that's under the minimum area into
-its largest neighbour until none is left. The tile repeats without a seam.
+Makes a tile of four-color camouflage as SVG, with one path for each blob. It stacks layers of
+smooth noise, cuts them into four bands, and merges each blob that's under the minimum area into its
+largest neighbour until none is left. The tile can be any rectangle, and can repeat without a seam
+both ways, one way or not at all.
 
 ## Running it
 
     stet build -o camo
     ./camo -o woodland.svg
     ./camo --colors 6b5236,a8865a,d9c7a0,c4a878 --weights 1,2,4,3 --seed 2 --min-area 800 > desert.svg
+    ./camo --size 2440x1220 --scale 600x300 --repeat across --pixel-size 1mm -o plywood.svg
 
 The report goes to standard error. For woodland.svg, it's:
 
@@ -22,9 +24,12 @@ The report goes to standard error. For woodland.svg, it's:
 | Option | Meaning | Default |
 |-|-|-|
 | `-c`, `--colors` | Four different opaque colors, as hex digits or CSS names, from the lowest band up | woodland |
-| `--size` | The tile's width and height, from 1 to 65,535 pixels | 512 |
+| `--size` | The tile's width and height as `WxH`, each from 1 to 65,535 pixels. `N` means `NxN` | 512 |
+| `--scale` | How large the blobs are, written as `--size` is. Each `AxB` pixels hold about 55 blobs, so `1024x200` gives stripes | the tile's shorter side |
+| `--repeat` | Which edges touch: `across` for left and right, `down` for top and bottom, `both` or `none` | both |
+| `--pixel-size` | A pixel's real size, such as `2.5mm`, in `mm`, `cm` or `in`. It's above 0 and at most 1000, in plain digits, with up to three decimals and a digit on each side of any point | no unit |
 | `--seed` | Chooses the design, from 0 to 2^64 - 1 | 1 |
-| `-m`, `--min-area` | The smallest blob, in pixels | a thousandth of the tile, rounded up |
+| `-m`, `--min-area` | The smallest blob, in pixels | a thousandth of A×B, or of W×H if that's less, rounded up |
 | `-w`, `--weights` | How much of each color. Only the proportions matter, and 0 leaves a color out | 1,1,1,1 |
 | `-o`, `--out` | The file to save, which is replaced whole or not at all | standard output |
 
@@ -32,20 +37,43 @@ It exits with 2 for a bad option, and with 1 if the picture can't be written. It
 memory for each pixel: a tile of 4,096 takes about 3 seconds and 0.5 GB, and one of 16,384 takes
 about a minute and 8 GB. If memory runs out, it exits with 102, or the system kills it.
 
+Each blob takes time too, and about 800 bytes, which shows at small scales. A tile of 4,096 takes a
+third longer at `--scale 256`, three times as long and 0.85 GB at `--scale 64`, and four times as
+long and 1.7 GB at `--scale 32`. At `--scale 1`, a tile needs about 400 bytes for each pixel.
+
+## How near the blobs come to the scale
+
+The noise has to meet itself at the tile's edges, whatever `--repeat` is, so its grid is rounded to
+a whole number of cells. A scale has five of the coarsest cells. The width and the height are each
+fitted separately:
+
+| The tile's side is | That way, the grid is |
+|-|-|
+| one scale or more | within 10% of what was asked for, and within 1% from ten scales up |
+| from a fifth of a scale to one | from 25% finer to 50% coarser |
+| under a fifth of a scale | one cell, which flattens as the scale grows, until blobs run from edge to edge |
+
+The weights are still met in a tile that's smaller than its scale, so it holds more than its share
+of blobs. A square has about 20 at a scale of twice its side, 10 at four times, and 4 to 7 at
+sixteen times or more. And no blob is smaller than a pixel, so a scale under about 12 holds fewer
+than 55, as scattered dots.
+
 ## How sure it is
 
 **Proved**
 - Every noise value gets a band from 0 to 3, and a higher value never gets a lower band.
 - Every pixel belongs to exactly one blob. A blob is one connected patch, and its area is the number
   of its pixels. Blobs are numbered in the reading order of their first pixels.
-- No two touching blobs share a color, even across the tile's edges.
+- No two touching blobs share a color, even across edges that touch.
+- The edges that touch are those that `--repeat` names. No blob reaches around any other edge.
 - Every blob is at least the minimum area, unless the whole tile is smaller. That's the minimum that
-  was asked for, or else a thousandth of the tile, rounded up.
+  was asked for, or else a thousandth of the scale or the tile, whichever is less, rounded up.
 - The finished pixels are just what this gives: the smallest speck goes to its largest neighbour,
   with ties to the lowest number, again and again until no speck is left. The speck's other
   neighbours of that color join them, and nothing else changes. Areas and neighbours are those of
   the pixels at the time of each merge, and a blob keeps its number until the merging ends.
-- What's merged is the noise for the seed, size and weights that were asked for.
+- What's merged is the noise for the seed, size, scale and weights that were asked for. Its bands
+  don't depend on `--repeat`.
 - A blob that's big enough keeps its color in every pixel, and merging brings in no new color.
 - Merging always finishes, and can't crash unless memory runs out.
 - The report is given the pattern that was drawn, and each color's pixels are counted correctly.
@@ -65,7 +93,9 @@ begin once the options are read, and rely on the claims of Stet's libraries. Wha
   background through. The tests use a small viewer of their own.
 - The options are read as described, and weights in the same proportions give the same picture.
 - Another seed gives other noise.
-- The bands meet the weights, and the noise has no seam.
+- The bands meet the weights, the noise has no seam, and no part of a tile is a copy of another.
+- The blobs' count and shape follow the scale, and doubling the size and scale keeps the design.
+- `--pixel-size` gives the exact width and height, and changes nothing else.
 - The report's percentages, blob count and smallest blob match the picture.
-- The same seed and options give the same file.
+- The same seed and options give the same file, and so does spelling out a default.
 - The file is replaced whole or not at all.
