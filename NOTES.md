@@ -1,12 +1,10 @@
 # Notes
 
 ## Open questions about the spec
-- **Must a small scale cost no more for each pixel?** Here it costs more, since every blob takes
-  time and memory, and a small scale has many. README.md gives figures. The alternatives are a
-  lowest scale, or a leaner way to hold the blobs and write the file.
+None.
 
 ## Rules that must always hold
-These hold for every shape, scale and repeat.
+These hold for every shape, scale and repeat, and whether or not a color is named twice.
 
 1. Every noise value gets a band from 0 to 3, and a higher value never gets a lower band.
 2. Every pixel belongs to exactly one blob, which is one connected patch, and the picture shows it
@@ -17,13 +15,16 @@ These hold for every shape, scale and repeat.
    that's big enough never changes color.
 6. The same seed and options always give the same file. A new option doesn't change the file or the
    report of a command that leaves it out, or that spells out its default.
-7. The report tells the truth about the picture.
+7. The picture has no color that wasn't named, and the report tells the truth about it.
 8. Laid edge to edge as `--repeat` says, or used alone for `none`, the pattern shows no seam, and no
    patch under the minimum unless the whole tile is smaller.
 9. A large tile is new design throughout, and never several copies of a smaller one.
 
 ## Other rules
 - Pixels touch along a side, and not at a corner.
+- A blob is a patch of one color, and may span several bands of that color. It's measured whole, so
+  a sliver of one band isn't a speck if the patch that it's part of is big enough.
+- The bands don't depend on `--colors`, so with `-m 0` each pixel has the color named for its band.
 - A blob carries on across edges that touch, with one area and one path. At any other edge it ends,
   and has no neighbour beyond.
 - The bands before merging are the same whatever `--repeat` is, so with `-m 0` no pixel's color
@@ -34,8 +35,10 @@ These hold for every shape, scale and repeat.
   neighbour that was merged into.
 - The weights are met before merging, over the whole tile. Merging then moves the shares, and can
   remove a color altogether, as with `-m 20000` or `-w 30,1,30,30`. Only the report says so.
-- Each A by B pixels of `--scale AxB` hold about 55 blobs, which are about A/B times as wide as
-  they're tall. An oblong tile doesn't stretch them.
+- A color's `wanted` is the sum of its bands' weights, rounded only then. Its line stays in the
+  report even if its share is 0.
+- With four different colors, each A by B pixels of `--scale AxB` hold about 55 blobs. Blobs are
+  about A/B times as wide as they're tall, and an oblong tile doesn't stretch them.
 - Doubling both the size and the scale gives the same design, with finer outlines.
 - The default minimum area goes by the scale as it was given, and not as it's rounded to fit.
 - Each number in `--size` and `--scale` may have a plus sign or leading zeros. The `x` is lowercase.
