@@ -1,9 +1,7 @@
-// Cuts a field of noise into four bands, one for each color.
+// Cuts a field of noise into four bands, each of which is given a color.
 import big { Nat }
 import decimal
 import sorted
-
-pub const band_count = 4
 
 pub type Band = Int where 0 <= it <= 3
 
@@ -57,8 +55,10 @@ fn in_whole_units(number: decimal.Written, place: Int) -> Nat? {
   if number.is_negative and not units.is_zero() { none } else { units }
 }
 
-// Returns the part of the tile, from 0 to 1, that the band should cover.
-pub fn Weights.share(self, band: Band) -> F64 { @of_band[band] / @of_band.sum() }
+// Returns the part of the tile, from 0 to 1, that these bands should cover between them.
+pub fn Weights.share(self, bands: [Band]) -> F64 {
+  bands.sum(band => @of_band[band]) / @of_band.sum()
+}
 
 // The values at which bands 1, 2 and 3 begin.
 pub type Cuts = [F64; 3]

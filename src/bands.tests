@@ -61,5 +61,5 @@ test "weights are read in the proportions that were written" (amounts: [u16; 4],
 
   written = amounts.map(amount => decimal.text(amount, zeros)).join(",")
   weights = Weights.read(written) else panic("{written} was refused")
-  for band, amount in amounts { expect weights.share(band) == F64(amount) / F64(total) }
+  for band, amount in amounts { expect weights.share([band]) == F64(amount) / F64(total) }
 }

@@ -17,14 +17,14 @@ import ./tile { Repeat, Tile }
 
 // Makes a tile of four-color camouflage, as SVG.
 data Options {
-  colors: Palette = Palette.woodland(),  // four colors, as hex digits or CSS names
+  colors: Palette = Palette.woodland(),  // four hex colors or CSS names, which may repeat
   size: Extent = Extent.square(512),  // the tile's width and height in pixels, or one for both
   scale: Extent?,  // the pixels that hold about 55 blobs (default: the tile's shorter side)
   repeat: Repeat = :both,  // which edges touch: both, across, down or none
   pixel_size: PixelSize?,  // a pixel's real size, in mm, cm or in, as in 2.5mm
   seed: u64 = 1,  // each seed gives a different design
   min_area: Size?,  // the smallest blob, in pixels (default: a thousandth of the scale or tile)
-  weights: Weights = Weights { of_band: [1.0; 4] },  // how much of each color
+  weights: Weights = Weights { of_band: [1.0; 4] },  // how much of each entry in --colors
   out: cli.File?,  // where to save the SVG (default: standard output)
 }
 
@@ -54,17 +54,23 @@ fn default_min_area(size: Extent, scale: Extent) -> Size {
 }
 
 // This can't read the clock or anything else, so the same options always give the same pattern.
-fn design(tile: Tile, scale: Extent, seed: u64, weights: Weights, min_area: Size) -> Pattern
-    uses nothing {
+fn design(
+  tile: Tile,
+  scale: Extent,
+  seed: u64,
+  weights: Weights,
+  colors: Palette,
+  min_area: Size,
+) -> Pattern uses nothing {
   claim result.tile == tile
   claim every blob in result.blobs { blob.area >= min_area or blob.area == tile.area() }
   claim is_merged_from(
     result,
-    Pattern(tile, bands.cut(field.generate(tile.size, scale, seed), weights)),
+    Pattern(tile, colors.join_bands(bands.cut(field.generate(tile.size, scale, seed), weights))),
     min_area,
   )
 
-  band_at = bands.cut(field.generate(tile.size, scale, seed), weights)
+  band_at = colors.join_bands(bands.cut(field.generate(tile.size, scale, seed), weights))
   specks.remove_specks(Pattern(tile, band_at), min_area)
 }
 
@@ -81,13 +87,13 @@ fn main() -> u8 {
     }
   }
 
-  // It's the design for the scale, the seed and the weights, merged to that minimum and no further.
+  // It's the design for the scale, seed, weights and colors, merged to that minimum and no further.
   claim before svg.draw(drawn, _, _) {
     any cli.read<Options>(_, _, _, _, _) returned asked {
       tile = Tile { size: asked.size, repeat: asked.repeat }
       scale = asked.scale else default_scale(asked.size)
       heights = field.generate(asked.size, scale, asked.seed)
-      unmerged = Pattern(tile, bands.cut(heights, asked.weights))
+      unmerged = Pattern(tile, asked.colors.join_bands(bands.cut(heights, asked.weights)))
       is_merged_from(drawn, unmerged, asked.min_area else default_min_area(asked.size, scale))
     }
   }
@@ -99,7 +105,7 @@ fn main() -> u8 {
   tile = Tile { size: options.size, repeat: options.repeat }
   scale = options.scale else default_scale(options.size)
   min_area = options.min_area else default_min_area(options.size, scale)
-  pattern = design(tile, scale, options.seed, options.weights, min_area)
+  pattern = design(tile, scale, options.seed, options.weights, options.colors, min_area)
 
   picture = svg.draw(pattern, options.colors, options.pixel_size)
   io.save_or_print(options.out?.path(), add => add(picture)) catch e {

@@ -92,7 +92,10 @@ test "a bad option is refused by name, and nothing is saved" with scenarios {
     ("--pixel-size", "-1mm"),
     ("--seed", "-1"),
     ("--min-area", "-1"),
-    ("--colors", "red,red,tan,black"),
+    ("--colors", "tan,black,tan"),
+    ("--colors", "tan,tan,tan,tan,tan"),
+    ("--colors", "tan,black,tan,#00000080"),
+    ("--colors", "tan,black,tan,#d2b48c80"),
     ("--weights", "0,0,0,0"),
   )
   with_tool(() => {
@@ -257,6 +260,95 @@ test "a strip that's smaller than its scale and its minimum is one blob" with sc
       </g>
       </svg>
 
+      """
+  })
+}
+
+test "a color that's named twice still has a weight for each band" with scenarios {
+  with_tool(() => {
+    refusal = run_command("-c tan,black,tan,olive -w 2,1,1")
+    expect refusal.exit_code == 2 and refusal.stdout == "" and refusal.stderr.contains("--weights")
+  })
+}
+
+test "the help and the message for a bad list say that colors may repeat" with scenarios {
+  with_tool(() => {
+    expect run_command("--help").stdout.contains("which may repeat")
+    expect run_command("-c tan,black,tan").stderr.contains("which may repeat")
+  })
+}
+
+test "bands of one color that touch are one blob" with scenarios {
+  with_tool(() => {
+    shape = "--size 12x2 --scale 120 --repeat none --seed 1"
+    run = run_command("{shape} -c white,gray,white,black -w 1,1,1,1 -m 0")
+    expect run.exit_code == 0 and run.stderr.contains("50.0%")
+    expect paths_in(run.stdout) == """
+      #ffffff M0 0l20 0 0 5 -10 10 0 5 -10 0z
+      #808080 M20 0l10 0 0 5 5 5 5 0 0 10 -30 0 0 -5 10 -10z
+      #ffffff M30 0l10 0 0 10 -5 0 -5 -5z
+      #000000 M40 0l20 0 0 10 -20 0z
+      #808080 M60 0l10 0 0 5 -5 5 -5 0z
+      #ffffff M70 0l20 0 0 5 10 10 0 5 -40 0 0 -10 5 0 5 -5z
+      #000000 M90 0l30 0 0 10 -5 0 -5 5 0 5 -10 0 0 -5 -10 -10z
+      #ffffff M40 10l10 0 0 10 -10 0z
+      #808080 M50 10l10 0 0 10 -10 0z
+      #ffffff M115 10l5 0 0 10 -10 0 0 -5z
+      """
+  })
+}
+
+test "a patch is measured whole, though it spans two bands of its color" with scenarios {
+  with_tool(() => {
+    shape = "--size 12x3 --scale 60 --repeat none --seed 7"
+    run = run_command("{shape} -c red,tan,blue,#F00 -w 1,1,1,1 -m 3")
+    expect run.exit_code == 0 and run.stderr.contains("50.0%")
+    expect paths_in(run.stdout) == """
+      #ff0000 M0 0l10 0 0 5 5 5 4 5 1 10 0 5 -20 0z
+      #0000ff M10 0l30 0 0 30 -20 0 0 -5 -1 -10 -4 -5 -5 -5z
+      #ff0000 M40 0l30 0 0 30 -30 0z
+      #0000ff M70 0l10 0 0 30 -10 0z
+      #d2b48c M80 0l30 0 0 5 -1 10 -4 5 -5 5 0 5 -20 0z
+      #ff0000 M110 0l10 0 0 30 -20 0 0 -5 5 -5 4 -5 1 -10z
+      """
+  })
+}
+
+test "two colors can take turns" with scenarios {
+  with_tool(() => {
+    shape = "--size 8x1 --scale 100 --repeat none --seed 5"
+    run = run_command("{shape} -c black,tan,black,tan -w 1,1,1,1 -m 0")
+    expect run.exit_code == 0 and run.stderr.contains("50.0%")
+    expect paths_in(run.stdout) == """
+      #000000 M0 0l20 0 0 10 -20 0z
+      #d2b48c M20 0l20 0 0 10 -20 0z
+      #000000 M40 0l20 0 0 10 -20 0z
+      #d2b48c M60 0l20 0 0 10 -20 0z
+      """
+  })
+}
+
+test "a color that's named again with no weight changes no blob" with scenarios {
+  with_tool(() => {
+    shape = "--size 5 --repeat both --seed 1"
+    run = run_command("{shape} -c tan,black,olive,tan -w 1,1,1,0 -m 3")
+    expect run.exit_code == 0 and run.stderr.contains("33.3%")
+    expect paths_in(run.stdout) == """
+      #000000 M0 0l20 0 0 15 1 10 4 5 10 0 5 5 0 15 -10 0 0 -5 -5 -2 -5 2 0 5 -10 0 0 -25 -5 -5 -5 0zM30 0l20 0 0 10 -5 0 -10 -1 -5 -4z
+      #808000 M20 0l10 0 0 5 5 4 10 1 5 0 0 10 -5 0 -10 1 -5 4 0 5 -5 0 -4 -5 -1 -10zM25 43l5 2 0 5 -10 0 0 -5z
+      #d2b48c M0 20l5 0 5 5 0 5 -10 0zM35 21l10 -1 5 0 0 20 -10 0 0 -5 -5 -5 -5 0 0 -5z
+      #808000 M0 30l10 0 0 20 -10 0zM40 40l10 0 0 10 -10 0z
+      """
+  })
+}
+
+test "one color named four times is one blob" with scenarios {
+  with_tool(() => {
+    shape = "--size 6x4 --repeat across --seed 1"
+    run = run_command("{shape} -c olive,808000,olive,olive -w 0,0,1,0 -m 5")
+    expect run.exit_code == 0 and run.stderr.contains("100.0%")
+    expect paths_in(run.stdout) == """
+      #808000 M0 0l60 0 0 40 -60 0z
       """
   })
 }

@@ -2,17 +2,15 @@
 import colors { Color }
 import ./bands { Band }
 
-// They have to differ, or two touching blobs could share a color.
-pub data Palette { of_band: [Color; 4] } where are_solid_and_different(of_band)
+const all_bands: [Band; 4] = [0, 1, 2, 3]
 
-pub fn are_solid_and_different(choices: [Color; 4]) -> Bool {
-  claim result == every j in 0..4 {
-    choices[j].alpha() == 255 and every i in 0..j { choices[i].rgba != choices[j].rgba }
-  }
+// Any of them may be the same.
+pub data Palette { of_band: [Color; 4] } where are_solid(of_band)
 
-  choices.all(
-    color => color.alpha() == 255 and choices.count(other => other.rgba == color.rgba) == 1
-  )
+pub fn are_solid(choices: [Color; 4]) -> Bool {
+  claim result == every band in 0..4 { choices[band].alpha() == 255 }
+
+  choices.all(color => color.alpha() == 255)
 }
 
 pub fn Palette.woodland() -> Palette {
@@ -29,17 +27,38 @@ pub fn Palette.woodland() -> Palette {
 // Returns a band's color as #rrggbb.
 pub fn Palette.hex(self, band: Band) -> Text { "#{(@of_band[band].rgba >> 8).hex(6)}" }
 
+pub fn Palette.are_alike(self, a: Band, b: Band) -> Bool { @of_band[a].rgba == @of_band[b].rgba }
+
+// Returns the bands that have this one's color, from the lowest up.
+pub fn Palette.bands_like(self, band: Band) -> List<Band> {
+  all_bands.filter(other => @are_alike(other, band))
+}
+
+// Returns the lowest band that has this one's color, which stands for that color in a pattern.
+pub fn Palette.first_like(self, band: Band) -> Band { @bands_like(band)[0] }
+
+// Returns one band for each different color, in the order in which they're first named.
+pub fn Palette.first_bands(self) -> List<Band> {
+  all_bands.filter(band => @first_like(band) == band)
+}
+
+// Makes the bands of each color into one, so that a patch of that color is found as one blob.
+pub fn Palette.join_bands(self, band_at: [Band]) -> List<Band> {
+  firsts = all_bands.map(band => @first_like(band))
+  band_at.map(band => firsts[band])
+}
+
 pub Palette is Shown {
   fn text(self) -> Text { "{@hex(0)},{@hex(1)},{@hex(2)},{@hex(3)}" }
 }
 
 pub Palette is FromText {
-  misfit = "must be four different opaque colors, as in black,5e4631,#55683c,tan"
+  misfit = "must be four opaque colors, which may repeat, as in black,5e4631,#55683c,black"
 
   fn read(text: Str) -> Palette? {
     [a, b, c, d] = text.split(',').map(word => parse_color(word.trim())) else return none
     of_band = [try a, try b, try c, try d]
-    if are_solid_and_different(of_band) { Palette { of_band } } else { none }
+    if are_solid(of_band) { Palette { of_band } } else { none }
   }
 }
 
@@ -53,15 +72,26 @@ test "colors are written with six digits" {
   expect [0, 1, 2, 3].map(band => palette.hex(band)) == ["#000000", "#000001", "#000010", "#0000ff"]
 }
 
-test "a palette can't repeat a color, or have one that shows what's behind it" {
+test "a palette can't have a color that shows what's behind it" {
   var choices = Palette.woodland().of_band
-  choices[3] = each(choices[0], choices[2], choices[3].with_alpha(254))
-  expect not are_solid_and_different(choices)
+  band = each(0..4)
+  choices[band] = choices[band].with_alpha(254)
+  expect not are_solid(choices)
 }
 
 test "a palette is read from names and hex digits" {
   expect Palette.read("black, 5E4631,#0f0,tan")?.text() == "#000000,#5e4631,#00ff00,#d2b48c"
   expect Palette.read(each("", "red,tan,blue", "red,tan,blue,gray,teal", "red,tan,blue,mud"))
     is none
-  expect Palette.read("red,tan,blue,#f00") is none
+  expect Palette.read("red,tan,blue,#f00")?.text() == "#ff0000,#d2b48c,#0000ff,#ff0000"
+}
+
+test "colors are the same if their red, green and blue are, however they're written" {
+  expect Palette.read("red,f00,#FF0000,rgb(255 0 0)")?.first_bands() == [0]
+  expect Palette.read("tan,black,#d2b48cff,olive")?.first_bands() == [0, 1, 3]
+  expect Palette.read("000,010000,000100,000001")?.first_bands() == [0, 1, 2, 3]
+}
+
+test "the bands of one color become the lowest of them" {
+  expect Palette.read("tan,black,black,tan")?.join_bands([3, 2, 1, 0, 2]) == [0, 1, 1, 0, 1]
 }

@@ -1,4 +1,7 @@
 // A tile that's divided into blobs, which are the connected patches of one band.
+//
+// From here on, a band stands for a color. So bands that share a color have to be made into one
+// first, by Palette.join_bands.
 import graph
 import ./bands { Band }
 import ./regions { are_connected, marks_agree, marks_whole_blobs }

@@ -1,5 +1,5 @@
 // Tells the designer how much of each color the pattern has, and how many blobs.
-import ./bands { Band, Weights, band_count }
+import ./bands { Band, Weights }
 import ./palette { Palette }
 import ./pattern { Pattern }
 
@@ -42,9 +42,10 @@ fn share_of(pattern: Pattern, band: Band) -> F64 {
 
 pub fn describe(pattern: Pattern, palette: Palette, weights: Weights) -> Text {
   var lines: List<Text> = ["color     share  wanted"]
-  for band in 0..band_count {
+  for band in palette.first_bands() {
     share = percent(share_of(pattern, band))
-    lines.push("{palette.hex(band)}  {share}  {percent(weights.share(band))}")
+    wanted = percent(weights.share(palette.bands_like(band)))
+    lines.push("{palette.hex(band)}  {share}  {wanted}")
   }
 
   smallest = pattern.blobs.map(blob => blob.area).min() else panic("a tile has a blob")
