@@ -1,6 +1,6 @@
 // These tests run the real main on a simulated machine.
 import server/scenarios { CommandResult, check_all_or_nothing, read_file, run_command }
-import ./samples { flood_fill, winding_number }
+import ./samples { flood_fill, merge_slowly, winding_number }
 import ./viewer { View, attribute, polygons_of }
 
 fn with_tool(scene: fn()) {
@@ -350,5 +350,56 @@ test "one color named four times is one blob" with scenarios {
     expect paths_in(run.stdout) == """
       #808000 M0 0l60 0 0 40 -60 0z
       """
+  })
+}
+
+// Returns each pixel's color, as its position in `colors`.
+fn color_at_each_pixel(picture: Str, size: Extent, colors: [Str]) -> List<bands.Band> {
+  paths = picture.lines().filter(line => line.starts_with("<path"))
+  path_at_each_pixel(paths, size).map(position => {
+    color = colors.find_where(color => attribute(paths[position], "fill") == color)
+    bands.Band(color else panic("not one of the colors"))
+  })
+}
+
+// Every way that four bands can share colors, with a digit for the color of each band.
+const sharings: List<Text> = [
+  "0000", "0001", "0010", "0100", "0111", "0011", "0101", "0110", "0012", "0102", "0120", "0112",
+  "0121", "0122", "0123",
+]
+
+test "however colors repeat, the picture and the report match a slow model" with scenarios {
+  color_of_band = each(sharings).bytes.map(digit => bands.Band(Int(digit - '0')))
+  (min_area, repeat) = each((0, Repeat.across), (4, Repeat.both), (15, Repeat.neither))
+  colors: List<Str> = ["#333333", "#111111", "#444444", "#222222"]
+  weights = [3, 1, 5, 2]
+  size = Extent { width: 16, height: 11 }
+  with_tool(() => {
+    shape = "--size {size} --scale 24 --repeat {repeat} -w 3,1,5,2"
+    unmerged = run_command("{shape} -m 0 -c {colors.join(",")}").stdout
+    painted = color_at_each_pixel(unmerged, size, colors).map(band => color_of_band[band])
+    color_at = merge_slowly(Tile { size, repeat }, painted, min_area)
+    blob_at = flood_fill(Tile { size, repeat }, color_at)
+
+    named = color_of_band.map(color => colors[color]).join(",")
+    run = run_command("{shape} -m {min_area} -c {named}")
+    paths = run.stdout.lines().filter(line => line.starts_with("<path"))
+    expect color_at_each_pixel(run.stdout, size, colors) == color_at
+    expect path_at_each_pixel(paths, size) == blob_at
+
+    lines = run.stderr.lines()
+    color_count = Set.of(color_of_band).size
+    expect lines.size == color_count + 2
+    for color in 0..color_count {
+      share = F64(color_at.count(each => each == color)) * 100.0 / F64(size.area())
+      weight = [0, 1, 2, 3].filter(band => color_of_band[band] == color).sum(band => weights[band])
+      wanted = F64(weight) * 100.0 / F64(weights.sum())
+      expect lines[color + 1].words().list().join(" ")
+        == "{colors[color]} {share.to_fixed(1)}% {wanted.to_fixed(1)}%"
+    }
+
+    smallest = blob_at.map(blob => blob_at.count(each => each == blob)).min() else 0
+    expect lines[color_count + 1].starts_with("{paths.size} blob")
+    expect lines[color_count + 1].contains("the smallest of {smallest} pixel")
   })
 }

@@ -68,6 +68,32 @@ pub fn flood_fill(tile: Tile, band_at: [Band]) -> List<Int> {
   blob_at
 }
 
+// Follows the spec on the pixels themselves, and measures everything again after each merge.
+pub fn merge_slowly(tile: Tile, take band_at: List<Band>, min_area: Int) -> List<Band> {
+  var blob_at = flood_fill(tile, band_at)
+  loop {
+    areas = List.filled_by(blob_at.size, number => blob_at.count(each => each == number))
+    small = blob_at.filter(number => areas[number] < min_area)
+    speck = small.min_by(number => (areas[number], number)) else return band_at
+
+    var around = List<Int>()
+    for pixel, number in blob_at {
+      if number == speck { around.append(pixels_around(tile, pixel)) }
+    }
+
+    around.retain(pixel => blob_at[pixel] != speck)
+    into = around.min_by(pixel => (-areas[blob_at[pixel]], blob_at[pixel])) else return band_at
+    for pixel, number in blob_at {
+      if number == speck { band_at[pixel] = band_at[into] }
+    }
+
+    patch_at = flood_fill(tile, band_at)
+    for pixel, patch in patch_at {
+      if patch == patch_at[into] { blob_at[pixel] = blob_at[into] }
+    }
+  }
+}
+
 // Returns how many times the polygons go clockwise around a point.
 pub fn winding_number(polygons: [List<Point>], x: F64, y: F64) -> Int {
   var turns = 0

@@ -1,6 +1,4 @@
-import ./bands { Band }
-import ./samples { Scatter, bands_of, flood_fill, pixels_around, sketch }
-import ./tile { Tile }
+import ./samples { Scatter, bands_of, merge_slowly, sketch }
 
 test "a speck takes the color of its largest neighbour" {
   expect remove_specks(sketch("0111 0121 0111 0111"), 2) == sketch("0111 0111 0111 0111")
@@ -32,32 +30,6 @@ test "a blob that's big enough never loses a pixel" (scatter: Scatter) {
   after = bands_of(remove_specks(before, 4))
   for pixel, number in before.blob_at {
     if before.blobs[number].area >= 4 { expect after[pixel] == before.blobs[number].band }
-  }
-}
-
-// Follows the spec on the pixels themselves, and measures everything again after each merge.
-fn merge_slowly(tile: Tile, take band_at: List<Band>, min_area: Int) -> List<Band> {
-  var blob_at = flood_fill(tile, band_at)
-  loop {
-    areas = List.filled_by(blob_at.size, number => blob_at.count(each => each == number))
-    small = blob_at.filter(number => areas[number] < min_area)
-    speck = small.min_by(number => (areas[number], number)) else return band_at
-
-    var around = List<Int>()
-    for pixel, number in blob_at {
-      if number == speck { around.append(pixels_around(tile, pixel)) }
-    }
-
-    around.retain(pixel => blob_at[pixel] != speck)
-    into = around.min_by(pixel => (-areas[blob_at[pixel]], blob_at[pixel])) else return band_at
-    for pixel, number in blob_at {
-      if number == speck { band_at[pixel] = band_at[into] }
-    }
-
-    patch_at = flood_fill(tile, band_at)
-    for pixel, patch in patch_at {
-      if patch == patch_at[into] { blob_at[pixel] = blob_at[into] }
-    }
   }
 }
 
