@@ -7,6 +7,7 @@ import ./bands { Weights }
 import ./extent { Extent }
 import ./field
 import ./merge_rules { is_merged_from }
+import ./painting { color_at, touching_blobs_differ }
 import ./palette { Palette }
 import ./pattern { Pattern }
 import ./pixel_size { PixelSize }
@@ -69,9 +70,17 @@ fn design(
     Pattern(tile, colors.join_bands(bands.cut(field.generate(tile.size, scale, seed), weights))),
     min_area,
   )
+  claim touching_blobs_differ(result, colors)
 
   band_at = colors.join_bands(bands.cut(field.generate(tile.size, scale, seed), weights))
-  specks.remove_specks(Pattern(tile, band_at), min_area)
+  unmerged = Pattern(tile, band_at)
+  pattern = specks.remove_specks(unmerged, min_area)
+  proof {
+    painting.joined_bands_make_joined_blobs(unmerged, colors, band_at)
+    painting.joined_blobs_differ(pattern, colors)
+  }
+
+  pattern
 }
 
 fn main() -> u8 {
@@ -95,6 +104,20 @@ fn main() -> u8 {
       heights = field.generate(asked.size, scale, asked.seed)
       unmerged = Pattern(tile, asked.colors.join_bands(bands.cut(heights, asked.weights)))
       is_merged_from(drawn, unmerged, asked.min_area else default_min_area(asked.size, scale))
+    }
+  }
+
+  // However the colors repeat, two blobs that touch are never painted alike.
+  claim before svg.draw(drawn, colors, _) { touching_blobs_differ(drawn, colors) }
+
+  // With no minimum, each pixel has the color that was named for its band.
+  claim before svg.draw(drawn, colors, _) {
+    any cli.read<Options>(_, _, _, _, _) returned asked {
+      scale = asked.scale else default_scale(asked.size)
+      band_at = bands.cut(field.generate(asked.size, scale, asked.seed), asked.weights)
+      asked.min_area != 0 or every pixel, band in band_at {
+        color_at(drawn, colors, pixel) == asked.colors.of_band[band]
+      }
     }
   }
 

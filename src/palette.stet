@@ -27,23 +27,41 @@ pub fn Palette.woodland() -> Palette {
 // Returns a band's color as #rrggbb.
 pub fn Palette.hex(self, band: Band) -> Text { "#{(@of_band[band].rgba >> 8).hex(6)}" }
 
-pub fn Palette.are_alike(self, a: Band, b: Band) -> Bool { @of_band[a].rgba == @of_band[b].rgba }
-
 // Returns the bands that have this one's color, from the lowest up.
 pub fn Palette.bands_like(self, band: Band) -> List<Band> {
-  all_bands.filter(other => @are_alike(other, band))
+  claim every other in all_bands { result.has(other) == (@of_band[other] == @of_band[band]) }
+
+  all_bands.filter(other => @of_band[other] == @of_band[band])
 }
 
 // Returns the lowest band that has this one's color, which stands for that color in a pattern.
-pub fn Palette.first_like(self, band: Band) -> Band { @bands_like(band)[0] }
+pub fn Palette.first_like(self, band: Band) -> Band {
+  claim never panics
+  claim @of_band[result] == @of_band[band]
+  claim @is_first_of_its_color(result)
+
+  @bands_like(band)[0]
+}
 
 // Returns one band for each different color, in the order in which they're first named.
 pub fn Palette.first_bands(self) -> List<Band> {
+  claim every color in @of_band { result.count(band => @of_band[band] == color) == 1 }
+  claim result.is_sorted() and every band in result { @is_first_of_its_color(band) }
+
   all_bands.filter(band => @first_like(band) == band)
+}
+
+pub spec fn Palette.is_first_of_its_color(self, band: Band) -> Bool {
+  every lower in 0..band { @of_band[lower] != @of_band[band] }
 }
 
 // Makes the bands of each color into one, so that a patch of that color is found as one blob.
 pub fn Palette.join_bands(self, band_at: [Band]) -> List<Band> {
+  claim result.size == band_at.size
+  claim every pixel, band in result {
+    @of_band[band] == @of_band[band_at[pixel]] and @is_first_of_its_color(band)
+  }
+
   firsts = all_bands.map(band => @first_like(band))
   band_at.map(band => firsts[band])
 }

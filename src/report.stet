@@ -1,34 +1,41 @@
 // Tells the designer how much of each color the pattern has, and how many blobs.
-import ./bands { Band, Weights }
+import colors { Color }
+import ./bands { Weights }
 import ./palette { Palette }
 import ./pattern { Pattern }
 
 fn percent(share: F64) -> Text { "{(share * 100.0).to_fixed(1)}%".pad_start(6) }
 
-// Returns how many pixels have this band.
-fn area_of_band(pattern: Pattern, band: Band) -> Int {
-  claim result == pattern.blob_at.count(number => has_band(pattern, number, band))
+// Returns how many pixels have this color.
+fn area_of_color(pattern: Pattern, palette: Palette, color: Color) -> Int {
+  claim result == pattern.blob_at.count(number => has_color(pattern, palette, number, color))
 
-  proof areas_add_up(pattern, band, pattern.blobs.size)
-  pattern.blobs.filter(blob => blob.band == band).sum(blob => Int(blob.area))
+  proof areas_add_up(pattern, palette, color, pattern.blobs.size)
+  pattern.blobs.filter(blob => palette.of_band[blob.band] == color).sum(blob => Int(blob.area))
 }
 
-spec fn has_band(pattern: Pattern, number: Int, band: Band) -> Bool {
-  pattern.blobs.get(number) is some(blob) and blob.band == band
+spec fn has_color(pattern: Pattern, palette: Palette, number: Int, color: Color) -> Bool {
+  pattern.blobs.get(number) is some(blob) and palette.of_band[blob.band] == color
 }
 
-// The areas of a band's blobs that are numbered below `end` add up to the count of their pixels.
-proof fn areas_add_up(pattern: Pattern, band: Band, end: Int) {
+// The areas of a color's blobs that are numbered below `end` add up to the count of their pixels.
+proof fn areas_add_up(pattern: Pattern, palette: Palette, color: Color, end: Int) {
   require 0 <= end <= pattern.blobs.size
 
-  claim pattern.blobs[..end].filter(blob => blob.band == band).sum(blob => Int(blob.area))
-    == pattern.blob_at.count(number => number < end and has_band(pattern, number, band))
+  claim pattern.blobs[..end]
+      .filter(blob => palette.of_band[blob.band] == color)
+      .sum(blob => Int(blob.area))
+    == pattern.blob_at.count(number => number < end and has_color(pattern, palette, number, color))
 
   if end > 0 {
-    areas_add_up(pattern, band, end - 1)
-    prove pattern.blob_at.count(number => number < end and has_band(pattern, number, band))
-      == pattern.blob_at.count(number => number < end - 1 and has_band(pattern, number, band))
-        + if has_band(pattern, end - 1, band) {
+    areas_add_up(pattern, palette, color, end - 1)
+    prove pattern.blob_at.count(
+      number => number < end and has_color(pattern, palette, number, color)
+    )
+      == pattern.blob_at.count(
+        number => number < end - 1 and has_color(pattern, palette, number, color)
+      )
+        + if has_color(pattern, palette, end - 1, color) {
           pattern.blob_at.count(each => each == end - 1)
         } else {
           0
@@ -36,14 +43,14 @@ proof fn areas_add_up(pattern: Pattern, band: Band, end: Int) {
   }
 }
 
-fn share_of(pattern: Pattern, band: Band) -> F64 {
-  F64(area_of_band(pattern, band)) / F64(pattern.tile.area())
+fn share_of(pattern: Pattern, palette: Palette, color: Color) -> F64 {
+  F64(area_of_color(pattern, palette, color)) / F64(pattern.tile.area())
 }
 
 pub fn describe(pattern: Pattern, palette: Palette, weights: Weights) -> Text {
   var lines: List<Text> = ["color     share  wanted"]
   for band in palette.first_bands() {
-    share = percent(share_of(pattern, band))
+    share = percent(share_of(pattern, palette, palette.of_band[band]))
     wanted = percent(weights.share(palette.bands_like(band)))
     lines.push("{palette.hex(band)}  {share}  {wanted}")
   }
