@@ -19,6 +19,14 @@ read -r blobs _ _ _ _ smallest _ < last_line
 test "$smallest" -ge 5000
 test "$(grep -c '<path' large.svg)" = "$blobs"
 
+# A snow suit. Its white runs on around thousands of gray blobs, and has one line in the report.
+"$PROGRAM" --size 2048 --scale 128 -c white,gray,fff,white -w 3,2,2,1 -o snow.svg 2> report
+test "$(sed -n 's/^\(#[^ ]*\) .* /\1 /p' report | tr '\n' ' ')" = "#ffffff 75.0% #808080 25.0% "
+tail -n 1 report | tr -d , > last_line
+read -r blobs _ _ _ _ smallest _ < last_line
+test "$smallest" -ge 17
+test "$(grep -c '<path' snow.svg)" = "$blobs"
+
 # A sheet of one color, at its real size.
 "$PROGRAM" --size 1220x610 --scale 300x100 --pixel-size 2.50mm -w 0,0,1,0 > sheet.svg 2> report
 grep -q 744,200 report
