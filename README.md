@@ -3,7 +3,7 @@
 Makes a tile of four-color camouflage as SVG, with one path for each blob. It stacks layers of
 smooth noise, cuts them into four bands, and merges each blob that's under the minimum area into its
 largest neighbour until none is left. The tile can be any rectangle, and can repeat without a seam
-both ways, one way or not at all.
+both ways, one way or not at all. A color can be named more than once, for a job with fewer paints.
 
 ## Running it
 
@@ -11,6 +11,7 @@ both ways, one way or not at all.
     ./camo -o woodland.svg
     ./camo --colors 6b5236,a8865a,d9c7a0,c4a878 --weights 1,2,4,3 --seed 2 --min-area 800 > desert.svg
     ./camo --size 2440x1220 --scale 600x300 --repeat across --pixel-size 1mm -o plywood.svg
+    ./camo --seed 7 --colors white,gray,white,black -o snow.svg
 
 The report goes to standard error. For woodland.svg, it's:
 
@@ -23,14 +24,14 @@ The report goes to standard error. For woodland.svg, it's:
 
 | Option | Meaning | Default |
 |-|-|-|
-| `-c`, `--colors` | Four different opaque colors, as hex digits or CSS names, from the lowest band up | woodland |
+| `-c`, `--colors` | Four opaque colors, as hex digits or CSS names, one for each band from the lowest up. Any of them may be the same | woodland |
 | `--size` | The tile's width and height as `WxH`, each from 1 to 65,535 pixels. `N` means `NxN` | 512 |
 | `--scale` | How large the blobs are, written as `--size` is. Each `AxB` pixels hold about 55 blobs, so `1024x200` gives stripes | the tile's shorter side |
 | `--repeat` | Which edges touch: `across` for left and right, `down` for top and bottom, `both` or `none` | both |
 | `--pixel-size` | A pixel's real size, such as `2.5mm`, in `mm`, `cm` or `in`. It's above 0 and at most 1000, in plain digits, with up to three decimals and a digit on each side of any point | no unit |
 | `--seed` | Chooses the design, from 0 to 2^64 - 1 | 1 |
 | `-m`, `--min-area` | The smallest blob, in pixels | a thousandth of A×B, or of W×H if that's less, rounded up |
-| `-w`, `--weights` | How much of each color. Only the proportions matter, and 0 leaves a color out | 1,1,1,1 |
+| `-w`, `--weights` | How much of each band, as four numbers. Only the proportions matter, and 0 leaves a band out | 1,1,1,1 |
 | `-o`, `--out` | The file to save, which is replaced whole or not at all | standard output |
 
 It exits with 2 for a bad option, and with 1 if the picture can't be written. It needs 32 bytes of
@@ -40,6 +41,25 @@ about a minute and 8 GB. If memory runs out, it exits with 102, or the system ki
 Each blob takes time too, and about 800 bytes, which shows at small scales. A tile of 4,096 takes a
 third longer at `--scale 256`, three times as long and 0.85 GB at `--scale 64`, and four times as
 long and 1.7 GB at `--scale 32`. At `--scale 1`, a tile needs about 400 bytes for each pixel.
+
+## Fewer than four paints
+
+Name a color twice, or up to four times. Colors are the same if their red, green and blue are, so
+`red`, `f00` and `#FF0000` are one color. The bands are cut as they are for four colors, so the seed
+keeps its shapes, and with `-m 0` each pixel has the color that was named for its band.
+
+Where bands of one color touch, they're one blob, with one path, and the minimum area applies to the
+whole of it. So specks may merge differently, and a scale holds fewer than 55 blobs: about 35 with
+three colors, and 5 to 20 with two.
+
+The report has a line for each different color, in the order in which they're first named. Its
+`wanted` comes from the sum of that color's weights. For snow.svg, it's:
+
+    color     share  wanted
+    #ffffff   50.5%   50.0%
+    #808080   24.7%   25.0%
+    #000000   24.8%   25.0%
+    31 blobs, the smallest of 271 pixels
 
 ## How near the blobs come to the scale
 
@@ -64,7 +84,7 @@ than 55, as scattered dots.
 - Every noise value gets a band from 0 to 3, and a higher value never gets a lower band.
 - Every pixel belongs to exactly one blob. A blob is one connected patch, and its area is the number
   of its pixels. Blobs are numbered in the reading order of their first pixels.
-- No two touching blobs share a color, even across edges that touch.
+- No two touching blobs share a color, even across edges that touch, or if a color is named twice.
 - The edges that touch are those that `--repeat` names. No blob reaches around any other edge.
 - Every blob is at least the minimum area, unless the whole tile is smaller. That's the minimum that
   was asked for, or else a thousandth of the scale or the tile, whichever is less, rounded up.
@@ -72,8 +92,9 @@ than 55, as scattered dots.
   with ties to the lowest number, again and again until no speck is left. The speck's other
   neighbours of that color join them, and nothing else changes. Areas and neighbours are those of
   the pixels at the time of each merge, and a blob keeps its number until the merging ends.
-- What's merged is the noise for the seed, size, scale and weights that were asked for. Its bands
-  don't depend on `--repeat`.
+- What's merged is the noise for the seed, size, scale and weights that were asked for, with the bands
+  of each color made into one. The cuts between bands don't depend on `--repeat` or `--colors`.
+- With `-m 0`, each pixel has the color that was named for its band.
 - A blob that's big enough keeps its color in every pixel, and merging brings in no new color.
 - Merging always finishes, and can't crash unless memory runs out.
 - The report is given the pattern that was drawn, and each color's pixels are counted correctly.
@@ -81,7 +102,8 @@ than 55, as scattered dots.
 
 These proofs are about pixels, and stop where the pattern is turned into outlines and text. They
 begin once the options are read, and rely on the claims of Stet's libraries. What "connected",
-"touch" and "merge" mean in them is in src/regions.stet and src/merge_rules.stet.
+"touch" and "merge" mean in them is in src/regions.stet and src/merge_rules.stet, and a pixel's
+color is in src/painting.stet.
 
 **Checked as it runs**
 - No rule above depends on a check at run time. Making the noise, placing the cuts, drawing and
@@ -96,6 +118,7 @@ begin once the options are read, and rely on the claims of Stet's libraries. Wha
 - The bands meet the weights, the noise has no seam, and no part of a tile is a copy of another.
 - The blobs' count and shape follow the scale, and doubling the size and scale keeps the design.
 - `--pixel-size` gives the exact width and height, and changes nothing else.
-- The report's percentages, blob count and smallest blob match the picture.
+- The report's percentages, blob count and smallest blob match the picture. It has one line for each
+  different color, which wants the sum of that color's weights.
 - The same seed and options give the same file, and so does spelling out a default.
 - The file is replaced whole or not at all.
