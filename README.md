@@ -81,29 +81,34 @@ than 55, as scattered dots.
 ## How sure it is
 
 **Proved**
+
+The proofs are about the pattern's pixels. Reading the options, drawing the pixels as SVG and
+printing the report are only tested.
+
 - Every noise value gets a band from 0 to 3, and a higher value never gets a lower band.
+- The bands don't depend on `--repeat` or `--colors`. With `-m 0`, each pixel has the color that was
+  named for its band.
 - Every pixel belongs to exactly one blob. A blob is one connected patch, and its area is the number
   of its pixels. Blobs are numbered in the reading order of their first pixels.
-- No two touching blobs share a color, even across edges that touch, or if a color is named twice.
-- The edges that touch are those that `--repeat` names. No blob reaches around any other edge.
-- Every blob is at least the minimum area, unless the whole tile is smaller. That's the minimum that
-  was asked for, or else a thousandth of the scale or the tile, whichever is less, rounded up.
-- The finished pixels are just what this gives: the smallest speck goes to its largest neighbour,
-  with ties to the lowest number, again and again until no speck is left. The speck's other
-  neighbours of that color join them, and nothing else changes. Areas and neighbours are those of
-  the pixels at the time of each merge, and a blob keeps its number until the merging ends.
-- What's merged is the noise for the seed, size, scale and weights that were asked for, with the bands
-  of each color made into one. The cuts between bands don't depend on `--repeat` or `--colors`.
-- With `-m 0`, each pixel has the color that was named for its band.
+- Pixels touch along a side, and across the edges that `--repeat` names. No blob reaches around any
+  other edge.
+- No two touching blobs share a color, even if a color is named twice.
+- Every blob is at least the minimum area that was asked for, or else the default, unless the whole
+  tile is smaller. That counts all of a blob's pixels. Its smoothed path can be smaller, and so can
+  a piece of it at an edge that repeats, so use `--repeat none` for a tile that stands alone.
+- The smallest blob under the minimum merges into its largest neighbour, again and again until none
+  is left. Each merge goes by the areas at that time, and ties go to the lowest number from before
+  merging. The small blob's other neighbours of its new color join them, and nothing else changes.
 - A blob that's big enough keeps its color in every pixel, and merging brings in no new color.
 - Merging always finishes, and can't crash unless memory runs out.
-- The report is given the pattern that was drawn, and each color's pixels are counted correctly.
-  Turning those counts into the shares that it prints is only tested.
+- The seed, size, scale and weights that were asked for are the ones used to make the bands. That
+  the noise and the bands then follow them is only tested.
+- The report is given the pattern that was drawn, and counts each color's pixels correctly. The
+  percentages that it prints aren't proved.
 
-These proofs are about pixels, and stop where the pattern is turned into outlines and text. They
-begin once the options are read, and rely on the claims of Stet's libraries. What "connected",
-"touch" and "merge" mean in them is in src/regions.stet and src/merge_rules.stet, and a pixel's
-color is in src/painting.stet.
+The proofs rely on the claims of Stet's libraries. They define "connected" and "touch" in
+src/regions.stet and src/tile.stet, "merge" in src/merge_rules.stet, and a pixel's color in
+src/painting.stet.
 
 **Checked as it runs**
 - No rule above depends on a check at run time. Making the noise, placing the cuts, drawing and
