@@ -51,3 +51,66 @@ These gaps are known, and the owner has settled them. They're still as described
   inside, doubling the size and scale, and README.md's blob counts for two, three and four colors.
 - Time and memory at 16384x16384 (61 s, 8.2 GB), at 65535x2048, and with millions of blobs or one
   blob that swallows the rest. They grow about in step with the pixels and blobs.
+
+## 2027-01-07, again, at 8bf34a9
+
+This looked where the first review didn't, and found two small bugs. Nothing crashed or lost a file.
+The first review's bug and questions are still open.
+
+### Bug: scales from about 20 to 31 hold far more than 55 blobs
+
+    camo --size 512 --scale 31
+
+- **The right answer:** about 15,000 blobs. README.md, NOTES.md and the help say that each scale
+  holds about 55, and the only small scales that README.md excepts are those under about 12, which
+  hold fewer. `--scale 32` gives 15,171.
+- **What it did:** 26,109 blobs, or 96 for each scale, of which about 9,300 are single pixels. Over
+  12 seeds, a scale of 16 holds 67, 20 holds 77, 24 holds 84, 31 holds 95, and 32 holds 59.
+- Doubling doesn't keep these designs either: `--size 496 --scale 31` has 24,115 blobs, and
+  `--size 992 --scale 62` has 15,547.
+
+With `-m 2`, the first command gives 15,966. The default minimum there is 1, as the ticket "Make it
+to measure" asked, so the owner may prefer to change the promise and keep the picture.
+
+### Bug: in librsvg, the background shows faintly between blobs
+
+    camo -c 101010,181818,202020,141414
+
+- **The right answer:** an opaque picture. NOTES.md says that no background shows between blobs, and
+  README.md that the SVG lets none through.
+- **What it did:** drawn by librsvg 2.54.7 at its own size, some outlines let 5% through. Over
+  white, they're faint pale lines, as light as #292929, where the lightest paint is #202020. In the
+  default tile, 4,700 pixels have an alpha under 250 of 255, and the least is 242. Chromium draws
+  that tile with none under 250.
+
+It's cosmetic, and takes dark paints on a light ground to see.
+
+### For the owner to decide
+
+1. **Should outlines be smoothed across an edge that repeats?** Lay four copies of `--size 128` edge
+   to edge, at ten times their size. Outlines are rounded inside each copy, but have square steps
+   where they cross from one to the next, all in a line. That tile has 19 steps in 33 crossings. The
+   default tile has 14, from 1 to 7 pixels long, which show only when it's enlarged. NOTES.md
+   promises no seam, but the pixels are right and the tickets' examples fix these outlines, so it
+   isn't counted as a bug.
+2. **Should README.md say that weights change the count of blobs?** NOTES.md promises about 55 for
+   four different colors. Over 12 seeds at `--size 256`, `-w 10,1,1,10` gave 31, `-w 1,1,1,0` gave
+   35, and `-w 1,0,0,1` gave 7. README.md warns of this only for a color that's named twice.
+
+### What was tried
+
+- The outlines themselves, in 6,000 random commands with sides up to 90. None crosses another or
+  leaves the tile. Each inner edge is shared exactly with a blob of another color, and the paths'
+  areas add up to the tile's.
+- Blob counts over 12 seeds for each of 25 pairs of size and scale. README.md's counts for tiles
+  smaller than their scale hold. Stripes, strips and very large scales were also looked at by eye.
+- 654 seeds, up to 2^64 - 1, all gave different files. One, three or four cores and another locale
+  gave the same file.
+- All 148 color names against Chromium's, `rgb()` and `hsl()`, weights with extreme exponents, and
+  repeated or misspelled options.
+- Eight commands saving to one file while it was being read, 30 times, and four signals during a
+  save. The file was always whole. A stopped save leaves a hidden file, which the next one removes.
+- Coverage in Chromium and librsvg at several zooms and pixel sizes. Chromium leaves half of the
+  default tile blank at `--pixel-size 1000in`, which is 13 km wide. librsvg draws 961,037 blobs.
+- Time and memory with one-pixel stripes, and with small scales merged down to one blob. None took
+  much longer than README.md says.
