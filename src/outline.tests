@@ -35,6 +35,28 @@ test "the staircase around a disc becomes a circle" {
   }
 }
 
+test "a lone pixel is a diamond beside a join too" {
+  expect outlines(sketch("000 100 000"))[1].map(polygon => polygon.size) == [4]
+  expect outlines(sketch("000 100 000"))[1].sum(twice_the_area) == 100
+}
+
+test "a disc that the joins cut into quarters is still a circle" {
+  band_at = List.filled_by(40 * 40, pixel => {
+    (x, y) = ((pixel % 40 + 26) % 40, (pixel / 40 + 14) % 40)
+    bands.Band(Int((F64(x) - 19.5).hypot(F64(y) - 19.5) < 15.0))
+  })
+
+  quarters = outlines(Pattern(Tile { size: Extent.square(40) }, band_at))[0]
+  expect quarters.size == 4
+  for quarter in quarters {
+    for point in quarter {
+      (x, y) = ((point.x + 260) % 400, (point.y + 140) % 400)
+      is_tile_corner = point.x % 400 == 0 and point.y % 400 == 0
+      expect is_tile_corner or 146.0 < F64(x - 200).hypot(F64(y - 200)) < 152.0
+    }
+  }
+}
+
 test "each pixel's center is inside its own blob's outline, and no other" (scatter: Scatter) {
   pattern = scatter.pattern()
   for number, polygons in outlines(pattern) {
