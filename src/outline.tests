@@ -1,8 +1,10 @@
 import random
 import ./bands
 import ./extent { Extent }
-import ./samples { Scatter, sketch, winding_number }
+import ./samples { Scatter, SmallSide, bands_of, sketch, winding_number }
+import ./specks
 import ./tile { Tile }
+import ./viewer { distance_to_side }
 
 fn corners(polygon: Polygon) -> Text { polygon.map(point => "{point.x},{point.y}").join(" ") }
 
@@ -78,5 +80,116 @@ test "the outlines cover the tile, with no gap and no overlap" (scatter: Scatter
     x = rng.float() * F64(width)
     y = rng.float() * F64(height)
     expect shapes.map(polygons => winding_number(polygons, x, y)).filter(turns => turns != 0) == [1]
+  }
+}
+
+// Lays copies of the tile around it, as its repeat says, on one sheet that has no joins. Returns
+// the sheet, and where the tile is on it, in pixels. Its margin is wider than any small island.
+fn laid_on_a_sheet(pattern: Pattern) -> (Pattern, Point) {
+  (size, repeat) = (pattern.tile.size, pattern.tile.repeat)
+  margin = Point { x: 20 * Int(repeat is :both | :across), y: 20 * Int(repeat is :both | :down) }
+  sheet = Extent { width: size.width + 2 * margin.x, height: size.height + 2 * margin.y }
+  band_at = bands_of(pattern)
+  copies = List.filled_by(sheet.area(), pixel => {
+    x = (pixel % sheet.width - margin.x).floor_mod(size.width)
+    y = (pixel / sheet.width - margin.y).floor_mod(size.height)
+    band_at[y * size.width + x]
+  })
+
+  (Pattern(Tile { size: sheet, repeat: :neither }, copies), margin)
+}
+
+// Returns the sides of each band's outlines that come near a tile of this size at `origin`,
+// measured from there.
+fn sides_by_band(pattern: Pattern, origin: Point, size: Extent) -> List<List<(Point, Point)>> {
+  var sides = List.filled(4, List<(Point, Point)>())
+  for number, polygons in outlines(pattern) {
+    for polygon in polygons {
+      points = polygon.map(at => Point { x: at.x - origin.x * 10, y: at.y - origin.y * 10 })
+      for i, a in points {
+        b = points[(i + 1) % points.size]
+        is_near = max(a.x, b.x) >= -1
+          and min(a.x, b.x) <= size.width * 10 + 1
+          and max(a.y, b.y) >= -1
+          and min(a.y, b.y) <= size.height * 10 + 1
+        if is_near { sides[pattern.blobs[number].band].push((a, b)) }
+      }
+    }
+  }
+
+  sides
+}
+
+// Wherever one of `sides` is inside the tile, it's within a tenth of a pixel of one of `others`.
+fn expect_to_follow(sides: [(Point, Point)], others: [(Point, Point)], size: Extent) {
+  for (a, b) in sides {
+    steps = max((b.x - a.x).abs(), (b.y - a.y).abs()).ceil_div(3)
+    for step in 0..=steps {
+      x = F64(a.x) + F64((b.x - a.x) * step) / F64(steps)
+      y = F64(a.y) + F64((b.y - a.y) * step) / F64(steps)
+      if 0.5 < x < F64(size.width * 10) - 0.5 and 0.5 < y < F64(size.height * 10) - 0.5 {
+        expect others.any(((c, d)) => distance_to_side(c, d, x, y) < 1.0)
+      }
+    }
+  }
+}
+
+// Merging gives longer outlines, which are smoothed more.
+test "the same pixels get the same outline, wherever the join falls" (
+  scatter: Scatter,
+  min_area: SmallSide,
+) {
+  pattern = specks.remove_specks(scatter.pattern(), min_area)
+  size = pattern.tile.size
+  (sheet, origin) = laid_on_a_sheet(pattern)
+  on_sheet = sides_by_band(sheet, origin, size)
+  for band, in_tile in sides_by_band(pattern, Point { x: 0, y: 0 }, size) {
+    expect_to_follow(in_tile, on_sheet[band], size)
+    expect_to_follow(on_sheet[band], in_tile, size)
+  }
+}
+
+// Where pixels differ, an outline may run straight along the join, as it would anywhere else.
+test "each blob meets itself exactly across a join" (scatter: Scatter, min_area: SmallSide) {
+  pattern = specks.remove_specks(scatter.pattern(), min_area)
+  shapes = outlines(pattern)
+  (width, height) = (scatter.width, scatter.height)
+  hair = 0.001
+  for unit in 0..height * 10 * Int(scatter.repeat is :both | :across) {
+    (y, row) = (F64(unit) + 0.5, unit / 10 * width)
+    if pattern.blob_at[row] != pattern.blob_at[row + width - 1] { continue }
+    expect blobs_over(shapes, hair, y) == blobs_over(shapes, F64(width * 10) - hair, y)
+  }
+
+  for unit in 0..width * 10 * Int(scatter.repeat is :both | :down) {
+    (x, column) = (F64(unit) + 0.5, unit / 10)
+    if pattern.blob_at[column] != pattern.blob_at[(height - 1) * width + column] { continue }
+    expect blobs_over(shapes, x, hair) == blobs_over(shapes, x, F64(height * 10) - hair)
+  }
+}
+
+// Returns how many times each blob's outline goes around a point.
+fn blobs_over(shapes: [List<Polygon>], x: F64, y: F64) -> List<Int> {
+  shapes.map(polygons => winding_number(polygons, x, y))
+}
+
+// A side with no paint beside it would still be stroked, and a plotter would cut along it.
+test "each side is in the tile, with its own blob on its right and not on its left" (
+  scatter: Scatter,
+  min_area: SmallSide,
+) {
+  for polygons in outlines(specks.remove_specks(scatter.pattern(), min_area)) {
+    for polygon in polygons {
+      for i, a in polygon {
+        expect 0 <= a.x <= scatter.width * 10 and 0 <= a.y <= scatter.height * 10
+
+        // This is part of the way along, and clear of any corner that touches the side.
+        b = polygon[(i + 1) % polygon.size]
+        (dx, dy) = (F64(b.x - a.x), F64(b.y - a.y))
+        (x, y) = (F64(a.x) + 0.4321 * dx, F64(a.y) + 0.4321 * dy)
+        expect winding_number(polygons, x - dy * 1e-7, y + dx * 1e-7) == 1
+        expect winding_number(polygons, x + dy * 1e-7, y - dx * 1e-7) == 0
+      }
+    }
   }
 }

@@ -70,7 +70,7 @@ fn View.paint(edit self, tags: [Str], line: Int, inherited_width: F64) -> Int {
   next
 }
 
-fn distance_to_side(a: Point, b: Point, x: F64, y: F64) -> F64 {
+pub fn distance_to_side(a: Point, b: Point, x: F64, y: F64) -> F64 {
   (side_x, side_y) = (F64(b.x - a.x), F64(b.y - a.y))
   (from_x, from_y) = (x - F64(a.x), y - F64(a.y))
   along = (from_x * side_x + from_y * side_y) / (side_x * side_x + side_y * side_y)
