@@ -16,9 +16,10 @@ These hold for every shape, scale and repeat, and whether or not a color is name
 6. The same seed and options always give the same file. A new option doesn't change the file or the
    report of a command that leaves it out, or that spells out its default.
 7. The picture has no color that wasn't named, and the report tells the truth about it.
-8. Laid edge to edge as `--repeat` says, or used alone for `none`, the pattern shows no seam, and no
-   patch under the minimum unless the whole tile is smaller.
+8. Laid edge to edge as `--repeat` says, or used alone for `none`, the pattern shows no seam, however
+   far it's enlarged, and no patch under the minimum unless the whole tile is smaller.
 9. A large tile is new design throughout, and never several copies of a smaller one.
+10. For every seed and options, each pixel keeps its color from one version to the next.
 
 ## Other rules
 - Pixels touch along a side, and not at a corner.
@@ -46,5 +47,9 @@ These hold for every shape, scale and repeat, and whether or not a color is name
   zeros. The other options still count pixels.
 - Areas, shares and the minimum count pixels. The outlines are smoothed by less than half a pixel,
   so a path's area can be under the minimum.
+- Outlines are smoothed across an edge that repeats just as they are inside: the same pixels get the
+  same outline, to a tenth of a pixel, wherever the join falls. So a blob that lies beside a join
+  may have a sliver at the opposite edge, as part of its path.
+- The paths stay inside the tile, and meet with no gap or overlap.
 - Under the paths lies a linked copy of them with thin strokes, so that no background shows between
   blobs. An editor lists it as a clone.

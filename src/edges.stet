@@ -1,5 +1,7 @@
 // Follows the edges of each blob, along the sides of its pixels.
+import ./extent { Side }
 import ./pattern { BlobNumber, Pattern }
+import ./tile { Tile }
 
 // `y` grows downward.
 pub data Point { x: Int, y: Int }
@@ -27,14 +29,36 @@ pub fn Edge.start(self) -> Point {
   Point { x: @pixel.x + @heading.corner_x, y: @pixel.y + @heading.corner_y }
 }
 
-// A closed run of edges, with its blob on the right. So it goes counterclockwise around a hole.
-pub type Ring = List<Edge>
+// A run of edges, with its blob on the right. So it goes counterclockwise around a hole. It carries
+// on into other copies of the tile, and ends where it started, or at that place in another copy.
+pub data Ring {
+  edges: List<Edge>,
+  lap: Point,  // How far its end is from its start.
+}
 
-// Returns none outside the tile, since the picture ends there.
+// Returns the edge that's this many after the first, going around as often as that takes.
+pub fn Ring.edge(self, index: Int) -> Edge {
+  if @edges.get(index) is some(edge) { return edge }
+
+  laps = index.floor_div(@edges.size)
+  edge = @edges[index.floor_mod(@edges.size)]
+  Edge { ..edge, pixel: Point { x: edge.pixel.x + laps * @lap.x, y: edge.pixel.y + laps * @lap.y } }
+}
+
+// Returns the number of the tile's pixel that shows here, when copies are laid as its repeat says.
+// Returns none beyond an edge that doesn't repeat, since the picture ends there.
+fn pixel_number(tile: Tile, pixel: Point) -> Size? {
+  x = try wrapped(pixel.x, tile.size.width, tile.repeat.wraps_across)
+  y = try wrapped(pixel.y, tile.size.height, tile.repeat.wraps_down)
+  tile.pixel_at(x, y)
+}
+
+fn wrapped(position: Int, side: Side, wraps: Bool) -> Int? {
+  if 0 <= position < side { position } else if wraps { position.floor_mod(side) } else { none }
+}
+
 pub fn blob_at(pattern: Pattern, pixel: Point) -> BlobNumber? {
-  size = pattern.tile.size
-  if not (0 <= pixel.x < size.width and 0 <= pixel.y < size.height) { return none }
-  pattern.blob_at[pattern.tile.pixel_at(pixel.x, pixel.y)]
+  pattern.blob_at[try pixel_number(pattern.tile, pixel)]
 }
 
 fn next_edge(pattern: Pattern, blob: BlobNumber, edge: Edge) -> Edge {
@@ -52,15 +76,19 @@ fn next_edge(pattern: Pattern, blob: BlobNumber, edge: Edge) -> Edge {
 }
 
 fn ring_from(pattern: Pattern, blob: BlobNumber, first: Edge) -> Ring {
-  var ring = Ring(), edge = first
+  start = pixel_number(pattern.tile, first.pixel)
+  var edges = List<Edge>(), edge = first
   loop {
-    ring.push(edge)
+    edges.push(edge)
     edge = next_edge(pattern, blob, edge)
-    if edge == first { return ring }
+    if edge.heading == first.heading and pixel_number(pattern.tile, edge.pixel) == start {
+      lap = Point { x: edge.pixel.x - first.pixel.x, y: edge.pixel.y - first.pixel.y }
+      return Ring { edges, lap }
+    }
   }
 }
 
-// Returns each blob's rings. A blob has several if it has holes, or if the tile's edge cuts it.
+// Returns each blob's rings. A blob has none if it fills a tile that repeats both ways.
 pub fn trace_rings(pattern: Pattern) -> List<List<Ring>> {
   tile = pattern.tile
   var rings = List.filled(pattern.blobs.size, List<Ring>())
@@ -72,8 +100,9 @@ pub fn trace_rings(pattern: Pattern) -> List<List<Ring>> {
       if is_inner_side or (traced_sides[index] & heading.bit()) != 0 { continue }
 
       ring = ring_from(pattern, blob, Edge { pixel, heading })
-      for edge in ring {
-        traced_sides[tile.pixel_at(edge.pixel.x, edge.pixel.y)] |= edge.heading.bit()
+      for edge in ring.edges {
+        number = pixel_number(tile, edge.pixel) else panic("a ring stays on its blob")
+        traced_sides[number] |= edge.heading.bit()
       }
 
       rings[blob].push(ring)

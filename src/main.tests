@@ -212,23 +212,23 @@ fn paths_in(picture: Str) -> Text {
 test "blobs are found and merged by the edges that touch" with scenarios {
   with_tool(() => {
     expect paths_in(run_command("--size 5x5 --scale 5 --repeat both --seed 7 -m 3").stdout) == """
-      #5e4631 M0 0l10 0 0 5 5 5 2 5 -1 10 -1 5 -4 5 -1 10 0 5 -10 0zM45 10l5 0 0 10 -10 0 0 -5z
-      #23241f M10 0l40 0 0 10 -5 0 -5 5 0 5 -5 0 -4 5 -1 10 0 15 -20 0 0 -5 1 -10 4 -5 1 -5 1 -10 -2 -5 -5 -5z
-      #ab9e73 M35 20l15 0 0 10 -5 0 -10 10 -5 0 0 -5 1 -10z
-      #55683c M45 30l5 0 0 20 -20 0 0 -10 5 0z
+      #5e4631 M14 0l0 5 1 4 1 6 0 10 -1 6 -1 4 0 15 -14 0 0 -50zM50 25l-5 -5 -5 0 0 -5 10 -10z
+      #23241f M50 5l-10 10 0 5 -5 0 -4 5 -1 10 0 10 5 4 10 1 -31 0 0 -15 1 -4 1 -6 0 -10 -1 -6 -1 -4 0 -5 36 0z
+      #ab9e73 M50 30l-5 0 -10 10 -5 0 0 -5 1 -10 4 -5 10 0 5 5z
+      #55683c M45 50l-10 -1 -5 -4 0 -5 5 0 10 -10 5 0 0 20z
       """
 
     expect paths_in(run_command("--size 5 --repeat across --seed 7 -m 3").stdout) == """
-      #ab9e73 M0 0l20 0 0 5 -5 5 -3 5 -3 10 -4 5 -5 0zM40 0l10 0 0 10 -5 0 -5 -5zM35 21l10 -1 5 0 0 10 -5 0 -10 10 -5 0 0 -5 1 -10z
-      #23241f M20 0l20 0 0 5 5 5 5 0 0 10 -5 0 -10 1 -4 4 -1 10 0 15 -30 0 0 -20 5 0 4 -5 3 -10 3 -5 5 -5z
-      #55683c M45 30l5 0 0 20 -20 0 0 -10 5 0z
+      #ab9e73 M0 0l20 0 0 5 -5 5 -3 5 -3 10 -4 5 -5 0zM50 30l-5 0 -10 10 -5 0 0 -5 1 -10 4 -3 10 -4 1 -3 -1 -5 -5 -5 0 -5 10 0z
+      #23241f M0 30l5 0 4 -5 3 -10 3 -5 5 -5 0 -5 20 0 0 5 5 5 1 5 -1 3 -10 4 -4 3 -1 10 0 15 -30 0z
+      #55683c M50 50l-20 0 0 -10 5 0 10 -10 5 0z
       """
 
     expect paths_in(run_command("--size 5 --repeat down --seed 7 -m 3").stdout) == """
-      #5e4631 M0 0l10 0 0 5 5 5 2 5 -1 10 -1 5 -4 5 -1 10 0 5 -10 0z
-      #23241f M10 0l40 0 0 20 -5 0 -10 1 -4 4 -1 10 0 15 -20 0 0 -5 1 -10 4 -5 1 -5 1 -10 -2 -5 -5 -5z
+      #5e4631 M14 0l0 5 1 4 1 6 0 10 -1 6 -1 4 0 15 -14 0 0 -50z
+      #23241f M50 0l0 20 -5 0 -10 1 -4 4 -1 10 0 10 5 4 10 1 -31 0 0 -15 1 -4 1 -6 0 -10 -1 -6 -1 -4 0 -5z
       #ab9e73 M35 21l10 -1 5 0 0 10 -5 0 -10 10 -5 0 0 -5 1 -10z
-      #55683c M45 30l5 0 0 20 -20 0 0 -10 5 0z
+      #55683c M45 50l-10 -1 -5 -4 0 -5 5 0 10 -10 5 0 0 20z
       """
 
     expect paths_in(run_command("--size 5 --repeat none --seed 7 -m 3").stdout) == """
@@ -237,6 +237,29 @@ test "blobs are found and merged by the edges that touch" with scenarios {
       #ab9e73 M35 21l10 -1 5 0 0 10 -5 0 -10 10 -5 0 0 -5 1 -10z
       #55683c M45 30l5 0 0 20 -20 0 0 -10 5 0z
       """
+  })
+}
+
+test "smoothing across a join moves no pixel to another blob" with scenarios {
+  (options, blob_count, rows) = each(
+    ("--size 5x5 --scale 5 --repeat both --seed 7 -m 3", 4, "01111 00110 00122 01123 01133"),
+    ("--size 5 --repeat across --seed 7 -m 3", 3, "00110 01111 01100 11102 11122"),
+    ("--size 5 --repeat down --seed 7 -m 3", 4, "01111 00111 00122 01123 01133"),
+    (
+      "-c tan,black,olive,tan --size 5 --repeat both --seed 1 -w 1,1,1,0 -m 3",
+      4,
+      "00100 00111 20122 30002 30103",
+    ),
+  )
+  with_tool(() => {
+    run = run_command("{options} -o tile.svg")
+    expect run.exit_code == 0 and run.stdout == ""
+    expect run.stderr.contains("{blob_count} blobs, the smallest of 3 pixels")
+
+    picture = read_file("tile.svg") else panic("nothing was saved")
+    paths = picture.lines().filter(line => line.starts_with("<path"))
+    expect path_at_each_pixel(paths, Extent.square(5))
+      == rows.replace(" ", "").bytes.map(digit => Int(digit - '0'))
   })
 }
 
@@ -334,10 +357,10 @@ test "a color that's named again with no weight changes no blob" with scenarios 
     run = run_command("{shape} -c tan,black,olive,tan -w 1,1,1,0 -m 3")
     expect run.exit_code == 0 and run.stderr.contains("33.3%")
     expect paths_in(run.stdout) == """
-      #000000 M0 0l20 0 0 15 1 10 4 5 10 0 5 5 0 15 -10 0 0 -5 -5 -2 -5 2 0 5 -10 0 0 -25 -5 -5 -5 0zM30 0l20 0 0 10 -5 0 -10 -1 -5 -4z
-      #808000 M20 0l10 0 0 5 5 4 10 1 5 0 0 10 -5 0 -10 1 -5 4 0 5 -5 0 -4 -5 -1 -10zM25 43l5 2 0 5 -10 0 0 -5z
-      #d2b48c M0 20l5 0 5 5 0 5 -10 0zM35 21l10 -1 5 0 0 20 -10 0 0 -5 -5 -5 -5 0 0 -5z
-      #808000 M0 30l10 0 0 20 -10 0zM40 40l10 0 0 10 -10 0z
+      #000000 M23 0l-1 5 -1 10 0 10 4 5 10 0 5 5 0 10 5 4 5 -1 0 2 -19 0 -2 -5 -4 -1 -1 1 -1 5 -23 0 0 -2 5 -1 4 -2 1 -10 0 -10 -5 -5 -5 0 0 -20zM50 15l-5 -4 -10 -3 -2 -3 -2 -5 19 0z
+      #808000 M31 0l2 5 2 3 10 3 5 4 0 5 -5 0 -10 1 -5 4 0 5 -5 0 -4 -5 0 -10 1 -10 1 -5zM23 50l1 -5 1 -1 4 1 2 5z
+      #d2b48c M50 35l-5 5 -5 0 0 -5 -5 -5 -5 0 0 -5 5 -4 10 -1 5 0zM0 20l5 0 5 5 0 5 -5 0 -5 5z
+      #808000 M50 48l-5 1 -5 -4 0 -5 5 0 5 -5zM0 35l5 -5 5 0 0 5 -1 10 -4 2 -5 1z
       """
   })
 }

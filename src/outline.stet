@@ -3,7 +3,10 @@
 // Each edge becomes one point, which lies between the centers of the two pixels that the edge
 // parts. So no pixel's center leaves its blob, and outlines never cross. The blobs on both sides of
 // an edge compute the same point, in integers, so their outlines meet with no gap.
+//
+// An outline is smoothed whole, across any joins, and only then cut to fit the tile.
 import ./edges { Point, Ring, blob_at, trace_rings }
+import ./joins { Frame, Line, Polygon }
 import ./pattern { Pattern }
 
 pub const units_per_pixel = 10
@@ -14,10 +17,7 @@ const max_slide = 4
 // How many edges on each side of a point are averaged to place it.
 const max_reach = 4
 
-// The corners of a closed shape, in units.
-pub type Polygon = List<Point>
-
-// Returns true for a corner that outlines have to pass through: one on the tile's edge, or one
+// Returns true for a corner that outlines have to pass through: one where the picture ends, or one
 // where more than two edges meet.
 fn is_pinned(pattern: Pattern, corner: Point) -> Bool {
   around = [
@@ -36,7 +36,7 @@ fn in_units(corner: Point) -> Point {
 }
 
 fn midpoint(ring: Ring, index: Int) -> Point {
-  edge = ring[index.floor_mod(ring.size)]
+  edge = ring.edge(index)
   start = in_units(edge.start())
   half = units_per_pixel / 2
   Point { x: start.x + half * edge.heading.dx, y: start.y + half * edge.heading.dy }
@@ -65,7 +65,7 @@ fn smoothed_point(ring: Ring, index: Int, reach: Int) -> Point {
     pull_y += weight * (other.y - point.y)
   }
 
-  is_level = ring[index].heading.dy == 0
+  is_level = ring.edges[index].heading.dy == 0
   pull = if is_level { pull_y } else { pull_x }
   total_weight = (reach + 1) * (reach + 1)
   slide = (F64(pull) / F64(total_weight)).round().to_int_clamped(-max_slide, max_slide)
@@ -89,24 +89,32 @@ fn without_straight_corners(polygon: Polygon) -> Polygon {
   kept
 }
 
-fn smooth(pattern: Pattern, ring: Ring) -> Polygon {
-  pinned = ring.map(edge => is_pinned(pattern, edge.start()))
+fn smooth(pattern: Pattern, ring: Ring) -> Line {
+  pinned = ring.edges.map(edge => is_pinned(pattern, edge.start()))
 
   // A small island would shrivel if its points were averaged with those on its far side.
-  limit = if pinned.has(true) { max_reach } else { min(max_reach, ring.size / 10) }
+  is_island = ring.lap == Point { x: 0, y: 0 } and not pinned.has(true)
+  limit = if is_island { min(max_reach, ring.edges.size / 10) } else { max_reach }
 
-  var polygon = Polygon()
-  for index, edge in ring {
-    if pinned[index] { polygon.push(in_units(edge.start())) }
-    polygon.push(smoothed_point(ring, index, reach_at(pinned, index, limit)))
+  var line = Line()
+  for index, edge in ring.edges {
+    if pinned[index] { line.push(in_units(edge.start())) }
+    line.push(smoothed_point(ring, index, reach_at(pinned, index, limit)))
   }
 
-  without_straight_corners(polygon)
+  lap = in_units(ring.lap)
+  line.push(Point { x: line[0].x + lap.x, y: line[0].y + lap.y })
+  line
 }
 
-// Returns the polygons that make up each blob's outline.
+// Returns the polygons that make up each blob's outline, in units.
 pub fn outlines(pattern: Pattern) -> List<List<Polygon>> {
   claim result.size == pattern.blobs.size
 
-  trace_rings(pattern).map(rings => rings.map(ring => smooth(pattern, ring)))
+  tile = pattern.tile
+  far_corner = in_units(Point { x: tile.size.width, y: tile.size.height })
+  frame = Frame { width: far_corner.x, height: far_corner.y, repeat: tile.repeat }
+  trace_rings(pattern).map(rings => {
+    frame.cut(rings.map(ring => smooth(pattern, ring))).map(without_straight_corners)
+  })
 }

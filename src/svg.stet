@@ -1,7 +1,8 @@
 // Draws a pattern as SVG, with one path for each blob.
 import markup
 import ./extent { Side }
-import ./outline { Polygon, units_per_pixel }
+import ./joins { Polygon }
+import ./outline { units_per_pixel }
 import ./palette { Palette }
 import ./pattern { Pattern }
 import ./pixel_size { PixelSize }

@@ -10,7 +10,10 @@ set -eu
 cmp saved.svg printed.svg
 
 # A designer may keep only the seed, so a change to what it draws has to be a deliberate one.
-test "$(cksum < saved.svg)" = "447354487 130645"
+test "$(cksum < saved.svg)" = "2242996248 130839"
+
+"$PROGRAM" --size 128 -o tile.svg 2> report
+grep -q '^54 blobs, the smallest of 17 pixels$' report
 
 # A large tile. The second color's tiny weight breaks it into thousands of specks, which all merge.
 "$PROGRAM" --size 4096 --weights 1,0.002,1,2 --min-area 5000 -o large.svg 2> report
@@ -41,7 +44,7 @@ END
 
 # The design for a seed is kept at other shapes and scales too.
 "$PROGRAM" --size 700x300 --scale 200x100 --seed 7 --repeat across > oblong.svg
-test "$(cksum < oblong.svg)" = "2826241566 426068"
+test "$(cksum < oblong.svg)" = "2034821357 426403"
 
 # The longest tiles. Each is 64 scales long, and so has about 64 times 55 blobs, since only its
 # short edges are cut.
