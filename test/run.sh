@@ -30,6 +30,12 @@ read -r blobs _ _ _ _ smallest _ < last_line
 test "$smallest" -ge 17
 test "$(grep -c '<path' snow.svg)" = "$blobs"
 
+# A file that some viewers refuse is still written, with a warning just before the report.
+"$PROGRAM" --size 2100 --scale 24 -c white,gray,white,white -o big.svg 2> report
+test "$(tail -n 1 big.svg)" = "</svg>"
+test "$(sed -n 1p report)" = "warning: the file is over 10 MB, and some viewers may refuse it"
+test "$(sed -n 2p report)" = "color     share  wanted"
+
 # A sheet of one color, at its real size.
 "$PROGRAM" --size 1220x610 --scale 300x100 --pixel-size 2.50mm -w 0,0,1,0 > sheet.svg 2> report
 grep -q 744,200 report
