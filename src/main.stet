@@ -124,6 +124,18 @@ fn main() -> u8 {
   // The report is about the pattern that was drawn.
   claim before report.describe(described, colors, _) { svg.draw(described, colors, _) returned _ }
 
+  // A picture of over 10 MB gets a warning before its report, and no other picture does.
+  claim before report.describe(_, _, _) {
+    any svg.draw(_, _, _) returned picture {
+      warning = "warning: the file is over 10 MB, and some viewers may refuse it"
+      if picture.size > 10_000_000 {
+        io.print_error(warning) called
+      } else {
+        io.print_error never called
+      }
+    }
+  }
+
   options = cli.read<Options>("camo") catch e { return cli.report(e) }
   tile = Tile { size: options.size, repeat: options.repeat }
   scale = options.scale else default_scale(options.size)
