@@ -42,6 +42,11 @@ Each blob takes time too, and about 800 bytes, which shows at small scales. A ti
 third longer at `--scale 256`, three times as long and 0.85 GB at `--scale 64`, and four times as
 long and 1.7 GB at `--scale 32`. At `--scale 1`, a tile needs about 400 bytes for each pixel.
 
+Some viewers refuse a large file. If the SVG is over 10,000,000 bytes, saved or printed, it's still
+written and the exit code is still 0, but this line comes just before the report:
+
+    warning: the file is over 10 MB, and some viewers may refuse it
+
 ## Fewer than four paints
 
 Name a color twice, or up to four times. Colors are the same if their red, green and blue are, so
@@ -105,6 +110,7 @@ printing the report are only tested.
   the noise and the bands then follow them is only tested.
 - The report is given the pattern that was drawn, and counts each color's pixels correctly. The
   percentages that it prints aren't proved.
+- The warning comes before the report if the SVG is over 10,000,000 bytes, and never otherwise.
 
 The proofs rely on the claims of Stet's libraries. They define "connected" and "touch" in
 src/regions.stet and src/tile.stet, "merge" in src/merge_rules.stet, and a pixel's color in

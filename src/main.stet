@@ -16,6 +16,9 @@ import ./specks
 import ./svg
 import ./tile { Repeat, Tile }
 
+// Viewers differ in what they'll open, so one simple limit stands for them all.
+const large_file_bytes = 10_000_000
+
 // Makes a tile of four-color camouflage, as SVG.
 data Options {
   colors: Palette = Palette.woodland(),  // four hex colors or CSS names, which may repeat
@@ -145,6 +148,10 @@ fn main() -> u8 {
   picture = svg.draw(pattern, options.colors, options.pixel_size)
   io.save_or_print(options.out?.path(), add => add(picture)) catch e {
     return io.report(1, "camo: couldn't write the picture: {e}")
+  }
+
+  if picture.size > large_file_bytes {
+    io.print_error("warning: the file is over 10 MB, and some viewers may refuse it")
   }
 
   io.print_error(report.describe(pattern, options.colors, options.weights))

@@ -35,6 +35,9 @@ test "$(grep -c '<path' snow.svg)" = "$blobs"
 test "$(tail -n 1 big.svg)" = "</svg>"
 test "$(sed -n 1p report)" = "warning: the file is over 10 MB, and some viewers may refuse it"
 test "$(sed -n 2p report)" = "color     share  wanted"
+"$PROGRAM" --size 2100 --scale 24 -c white,gray,white,white > big_printed.svg 2> printed_report
+cmp big.svg big_printed.svg
+cmp report printed_report
 
 # A sheet of one color, at its real size.
 "$PROGRAM" --size 1220x610 --scale 300x100 --pixel-size 2.50mm -w 0,0,1,0 > sheet.svg 2> report
