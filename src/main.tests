@@ -183,6 +183,14 @@ test "a viewer shows every blob at the minimum area or more" with scenarios {
   })
 }
 
+test "a woodland tile that's pasted after a snow tile looks as it does alone" with scenarios {
+  with_tool(() => {
+    snow = run_command("--size 16 --seed 7 -c white,gray,white,black").stdout
+    woodland = run_command("--size 16").stdout
+    expect View.pasted_after(snow, woodland, 1.0) == View(woodland, 1.0)
+  })
+}
+
 test "weights give the same picture as whole numbers and as fractions" with scenarios {
   with_tool(() => {
     whole = run_command("--size 75 --seed 3 -w 4,3,2,1")

@@ -32,11 +32,17 @@ pub fn polygons_of(path: Str) -> List<List<Point>> {
 }
 
 // Shows a picture at `zoom` times its own size.
-pub fn View.new(picture: Str, zoom: F64) -> View {
-  tags = picture.lines()
-  units = number_in(attribute(tags[0], "viewBox")?.words().get(2))
-  var view = View { coats: [], screen_pixel: units / number_in(attribute(tags[0], "width")) / zoom }
-  _ = view.paint(tags, 0, 1.0)
+pub fn View.new(picture: Str, zoom: F64) -> View { View.pasted_after("", picture, zoom) }
+
+// Shows a picture in a web page that has others before it. A link goes to the first with its id.
+pub fn View.pasted_after(earlier: Str, picture: Str, zoom: F64) -> View {
+  page = earlier + picture
+  tags = page.lines()
+  top = earlier.count("\n")
+  units = number_in(attribute(tags[top], "viewBox")?.words().get(2))
+  width = number_in(attribute(tags[top], "width"))
+  var view = View { coats: [], screen_pixel: units / width / zoom }
+  _ = view.paint(tags, top, 1.0)
   view
 }
 
