@@ -48,3 +48,17 @@ test "no background shows along an outline, at any zoom" (scatter: Scatter) {
     }
   }
 }
+
+// The first may be another design, or the same one in other colors, or the very same picture.
+test "a picture looks as it does alone, whatever is before it in a page" (
+  scatter: Scatter,
+  other: Scatter,
+) {
+  snow = Palette.read("white,gray,white,black") else panic("not a palette")
+  picture = draw(scatter.pattern(), Palette.woodland())
+  for pattern in [other.pattern(), scatter.pattern()] {
+    for palette in [snow, Palette.woodland()] {
+      expect View.pasted_after(draw(pattern, palette), picture, 1.0) == View(picture, 1.0)
+    }
+  }
+}
