@@ -126,6 +126,7 @@ src/painting.stet.
   background through. The tests use a small viewer of their own.
 - The paths fill the tile with no gap or overlap. Outlines are smoothed across an edge that repeats
   as they are inside, to a tenth of a pixel, and meet exactly at the join.
+- A tile that's pasted into a web page after another looks as it does alone.
 - The options are read as described, and weights in the same proportions give the same picture.
 - Another seed gives other noise.
 - The bands meet the weights, the noise has no seam, and no part of a tile is a copy of another.

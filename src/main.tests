@@ -285,8 +285,8 @@ test "a strip that's smaller than its scale and its minimum is one blob" with sc
     run = run_command("--size 7x1 --scale 900 --repeat none --pixel-size 0.1in -m 99 -w 1,0,0,0")
     expect run.stdout == """
       <svg xmlns="http://www.w3.org/2000/svg" xmlns:xlink="http://www.w3.org/1999/xlink" width="0.7in" height="0.1in" viewBox="0 0 70 10" stroke-linejoin="round" stroke-width="0">
-      <use xlink:href="#blobs" stroke-width="1"/>
-      <g id="blobs">
+      <use xlink:href="#blobs-4b5e688c" stroke-width="1"/>
+      <g id="blobs-4b5e688c">
       <path fill="#23241f" stroke="#23241f" vector-effect="non-scaling-stroke" d="M0 0l70 0 0 10 -70 0z"/>
       </g>
       </svg>

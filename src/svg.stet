@@ -1,5 +1,8 @@
 // Draws a pattern as SVG, with one path for each blob.
-import markup
+//
+// It's plain text, since Html won't put a checksum in a link. Nothing needs escaping, because all
+// that's filled in is numbers, hex digits and units.
+import crc
 import ./extent { Side }
 import ./joins { Polygon }
 import ./outline { units_per_pixel }
@@ -22,7 +25,7 @@ fn path_data(polygons: [Polygon]) -> Text {
   data
 }
 
-fn path(polygons: [Polygon], color: Str) -> Html {
+fn path(polygons: [Polygon], color: Str) -> Text {
   """
     <path fill="{color}" stroke="{color}" vector-effect="non-scaling-stroke" d="{path_data(polygons)}"/>
 
@@ -33,25 +36,29 @@ fn length(pixels: Side, pixel_size: PixelSize?) -> Text {
   pixel_size?.length_of(pixels) else "{pixels}"
 }
 
+// A page has one set of ids for all the pictures that are pasted into it, so the paths are named by
+// their checksum. Where two pictures have the same paths, either one's will do.
+fn id_of(paths: Str) -> Text { "blobs-{crc.crc32(0, paths).hex(8)}" }
+
 // A viewer blends each path's edge with the background, which would show as a pale line between
 // blobs. So the blobs are painted twice: first with strokes that are a screen pixel wide, to cover
 // the background, and then on top with none, since a stroke would spill over the next blob.
 pub fn draw(pattern: Pattern, palette: Palette, pixel_size: PixelSize? = none) -> Text
     uses nothing {
-  var paths = List<Html>()
+  var paths = ""
   for number, polygons in outline.outlines(pattern) {
-    paths.push(path(polygons, palette.hex(pattern.blobs[number].band)))
+    paths.add(path(polygons, palette.hex(pattern.blobs[number].band)))
   }
 
   (width, height) = (pattern.tile.size.width, pattern.tile.size.height)
   view_box = "0 0 {width * units_per_pixel} {height * units_per_pixel}"
-  picture: Html = """
+  id = id_of(paths)
+  """
     <svg xmlns="http://www.w3.org/2000/svg" xmlns:xlink="http://www.w3.org/1999/xlink" width="{length(width, pixel_size)}" height="{length(height, pixel_size)}" viewBox="{view_box}" stroke-linejoin="round" stroke-width="0">
-    <use xlink:href="#blobs" stroke-width="1"/>
-    <g id="blobs">
+    <use xlink:href="#{id}" stroke-width="1"/>
+    <g id="{id}">
     {paths}</g>
     </svg>
 
     """
-  picture.text()
 }
