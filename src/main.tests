@@ -183,6 +183,13 @@ test "a viewer shows every blob at the minimum area or more" with scenarios {
   })
 }
 
+test "no background shows through dark paints" with scenarios {
+  with_tool(() => {
+    picture = run_command("--size 32 -c 101010,181818,202020,141414").stdout
+    expect View(picture, 1.0).count_leaks(Extent.square(32)) == 0
+  })
+}
+
 test "a woodland tile that's pasted after a snow tile looks as it does alone" with scenarios {
   with_tool(() => {
     snow = run_command("--size 16 --seed 7 -c white,gray,white,black").stdout

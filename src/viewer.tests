@@ -1,12 +1,13 @@
 // A small SVG viewer for tests, which paints fills and strokes in the order that a real one does.
 // It expects a tag on each line, and panics at one that it doesn't know.
 import ./edges { Point }
+import ./extent { Extent }
 import ./samples { winding_number }
 
 // A fill, or a stroke that reaches this far to each side of the outline.
 type Brush = fill | stroke(F64)
 
-type Coat { polygons: List<List<Point>>, color: Text, brush: Brush }
+type Coat { polygons: List<List<Point>>, color: Text, brush: Brush, is_crisp: Bool }
 
 // The coats of paint, from the bottom up. Lengths are in the units of the viewBox.
 pub type View { coats: List<Coat>, screen_pixel: F64 }
@@ -42,32 +43,34 @@ pub fn View.pasted_after(earlier: Str, picture: Str, zoom: F64) -> View {
   units = number_in(attribute(tags[top], "viewBox")?.words().get(2))
   width = number_in(attribute(tags[top], "width"))
   var view = View { coats: [], screen_pixel: units / width / zoom }
-  _ = view.paint(tags, top, 1.0)
+  _ = view.paint(tags, top, 1.0, false)
   view
 }
 
 // Paints the element that starts on this line, and returns the line after it.
-fn View.paint(edit self, tags: [Str], line: Int, inherited_width: F64) -> Int {
+fn View.paint(edit self, tags: [Str], line: Int, inherited_width: F64, was_crisp: Bool) -> Int {
   tag = tags[line]
   width = attribute(tag, "stroke-width").map(text => number_in(text)) else inherited_width
+  is_crisp = attribute(tag, "shape-rendering").map(way => way == "crispEdges") else was_crisp
   var next = line + 1
   match tag.cut(' ').0 {
     "<svg" | "<g" => {
-      while not tags[next].starts_with("</") { next = @paint(tags, next, width) }
+      while not tags[next].starts_with("</") { next = @paint(tags, next, width, is_crisp) }
       next += 1
     }
     "<use" => {
       id = attribute(tag, "xlink:href")?.strip_prefix("#") else panic("no link: {tag}")
       used = tags.find_where(other => attribute(other, "id") == id) else panic("no {id}")
-      _ = @paint(tags, used, width)
+      _ = @paint(tags, used, width, is_crisp)
     }
     "<path" => {
       polygons = polygons_of(tag)
-      @coats.push(Coat { polygons, color: attribute(tag, "fill") else "#000000", brush: :fill })
+      fill = attribute(tag, "fill") else "#000000"
+      @coats.push(Coat { polygons, color: fill, brush: :fill, is_crisp })
       if attribute(tag, "stroke") is some(color) and width > 0.0 {
         is_on_screen = attribute(tag, "vector-effect") == "non-scaling-stroke"
         reach = width / 2.0 * if is_on_screen { @screen_pixel } else { 1.0 }
-        @coats.push(Coat { polygons, color, brush: :stroke(reach) })
+        @coats.push(Coat { polygons, color, brush: :stroke(reach), is_crisp })
       }
     }
     else => panic("not a known tag: {tag}")
@@ -108,4 +111,26 @@ pub fn View.hides_background_at(self, point: Point) -> Bool {
   @coats.any(coat => [(reach, 0.0), (-reach, 0.0), (0.0, reach), (0.0, -reach)].all(((dx, dy)) => {
     coat.covers(F64(point.x) + dx, F64(point.y) + dy)
   }))
+}
+
+// A crisp coat paints the whole of a screen pixel if it covers the center. Any other coat is
+// blended with what's under it, unless it covers the corners too.
+fn Coat.hides(self, x: F64, y: F64, screen_pixel: F64) -> Bool {
+  reach = 0.49 * screen_pixel
+  corners = [(reach, reach), (-reach, reach), (reach, -reach), (-reach, -reach)]
+  @covers(x, y) and (@is_crisp or corners.all(((dx, dy)) => @covers(x + dx, y + dy)))
+}
+
+// Returns how many of the screen pixels that are wholly in the picture let some background through.
+pub fn View.count_leaks(self, size: Extent) -> Int {
+  columns = (F64(size.width * 10) / @screen_pixel).to_int() else panic("not a zoom")
+  rows = (F64(size.height * 10) / @screen_pixel).to_int() else panic("not a zoom")
+  var leaks = 0
+  for pixel in 0..columns * rows {
+    x = (F64(pixel % columns) + 0.5) * @screen_pixel
+    y = (F64(pixel / columns) + 0.5) * @screen_pixel
+    leaks += Int(not @coats.any(coat => coat.hides(x, y, @screen_pixel)))
+  }
+
+  leaks
 }
