@@ -49,6 +49,13 @@ test "no background shows along an outline, at any zoom" (scatter: Scatter) {
   }
 }
 
+type Tenths = Int where 3 <= it <= 30
+
+test "every screen pixel is opaque, at any zoom" (scatter: Scatter, zoom: Tenths) {
+  view = View(draw(scatter.pattern(), Palette.woodland()), F64(zoom) / 10.0)
+  expect view.count_leaks(scatter.tile().size) == 0
+}
+
 // The first may be another design, or the same one in other colors, or the very same picture.
 test "a picture looks as it does alone, whatever is before it in a page" (
   scatter: Scatter,
