@@ -51,8 +51,8 @@ These hold for every shape, scale and repeat, and whether or not a color is name
   same outline, to a tenth of a pixel, wherever the join falls. So a blob that lies beside a join
   may have a sliver at the opposite edge, as part of its path.
 - The paths stay inside the tile, and meet with no gap or overlap.
-- Under the paths lies a linked copy of them with thin strokes, so that no background shows between
-  blobs. An editor lists it as a clone.
+- The picture is opaque everywhere. Under the paths lies a linked copy of them with thin strokes and
+  crisp edges, so that no background shows between blobs. An editor lists it as a clone.
 - The link's id is `blobs-` and eight lowercase hex digits, which are the CRC-32, as in gzip, of all
   the path lines, each with its newline. So tiles that are pasted into one page each look as they do
   alone.

@@ -292,9 +292,63 @@ test "a strip that's smaller than its scale and its minimum is one blob" with sc
     run = run_command("--size 7x1 --scale 900 --repeat none --pixel-size 0.1in -m 99 -w 1,0,0,0")
     expect run.stdout == """
       <svg xmlns="http://www.w3.org/2000/svg" xmlns:xlink="http://www.w3.org/1999/xlink" width="0.7in" height="0.1in" viewBox="0 0 70 10" stroke-linejoin="round" stroke-width="0">
-      <use xlink:href="#blobs-4b5e688c" stroke-width="1"/>
+      <use xlink:href="#blobs-4b5e688c" stroke-width="1" shape-rendering="crispEdges"/>
       <g id="blobs-4b5e688c">
       <path fill="#23241f" stroke="#23241f" vector-effect="non-scaling-stroke" d="M0 0l70 0 0 10 -70 0z"/>
+      </g>
+      </svg>
+
+      """
+  })
+}
+
+test "the paths and their link are named by the paths' CRC-32" with scenarios {
+  with_tool(() => {
+    run = run_command("--size 5 --repeat none --seed 7 -m 3 -c 101010,181818,202020,141414")
+    expect run.exit_code == 0 and run.stdout == """
+      <svg xmlns="http://www.w3.org/2000/svg" xmlns:xlink="http://www.w3.org/1999/xlink" width="5" height="5" viewBox="0 0 50 50" stroke-linejoin="round" stroke-width="0">
+      <use xlink:href="#blobs-437ffaa3" stroke-width="1" shape-rendering="crispEdges"/>
+      <g id="blobs-437ffaa3">
+      <path fill="#141414" stroke="#141414" vector-effect="non-scaling-stroke" d="M0 0l20 0 0 5 -5 5 -3 5 -3 10 -4 5 -5 0z"/>
+      <path fill="#101010" stroke="#101010" vector-effect="non-scaling-stroke" d="M20 0l30 0 0 20 -5 0 -10 1 -4 4 -1 10 0 15 -30 0 0 -20 5 0 4 -5 3 -10 3 -5 5 -5z"/>
+      <path fill="#141414" stroke="#141414" vector-effect="non-scaling-stroke" d="M35 21l10 -1 5 0 0 10 -5 0 -10 10 -5 0 0 -5 1 -10z"/>
+      <path fill="#202020" stroke="#202020" vector-effect="non-scaling-stroke" d="M45 30l5 0 0 20 -20 0 0 -10 5 0z"/>
+      </g>
+      </svg>
+
+      """
+  })
+}
+
+test "other colors give another id, and a pixel size doesn't" with scenarios {
+  with_tool(() => {
+    run = run_command("--size 5 --repeat none --seed 7 -m 3 --pixel-size 2cm")
+    expect run.exit_code == 0 and run.stdout == """
+      <svg xmlns="http://www.w3.org/2000/svg" xmlns:xlink="http://www.w3.org/1999/xlink" width="10cm" height="10cm" viewBox="0 0 50 50" stroke-linejoin="round" stroke-width="0">
+      <use xlink:href="#blobs-fdc33c53" stroke-width="1" shape-rendering="crispEdges"/>
+      <g id="blobs-fdc33c53">
+      <path fill="#ab9e73" stroke="#ab9e73" vector-effect="non-scaling-stroke" d="M0 0l20 0 0 5 -5 5 -3 5 -3 10 -4 5 -5 0z"/>
+      <path fill="#23241f" stroke="#23241f" vector-effect="non-scaling-stroke" d="M20 0l30 0 0 20 -5 0 -10 1 -4 4 -1 10 0 15 -30 0 0 -20 5 0 4 -5 3 -10 3 -5 5 -5z"/>
+      <path fill="#ab9e73" stroke="#ab9e73" vector-effect="non-scaling-stroke" d="M35 21l10 -1 5 0 0 10 -5 0 -10 10 -5 0 0 -5 1 -10z"/>
+      <path fill="#55683c" stroke="#55683c" vector-effect="non-scaling-stroke" d="M45 30l5 0 0 20 -20 0 0 -10 5 0z"/>
+      </g>
+      </svg>
+
+      """
+
+    plain = run_command("--size 5 --repeat none --seed 7 -m 3").stdout
+    expect plain.lines()[1..] == run.stdout.lines()[1..]
+  })
+}
+
+test "an id keeps its leading zero" with scenarios {
+  with_tool(() => {
+    run = run_command("--size 4x3 --repeat none --seed 29 -m 3")
+    expect run.exit_code == 0 and run.stdout == """
+      <svg xmlns="http://www.w3.org/2000/svg" xmlns:xlink="http://www.w3.org/1999/xlink" width="4" height="3" viewBox="0 0 40 30" stroke-linejoin="round" stroke-width="0">
+      <use xlink:href="#blobs-07699d34" stroke-width="1" shape-rendering="crispEdges"/>
+      <g id="blobs-07699d34">
+      <path fill="#5e4631" stroke="#5e4631" vector-effect="non-scaling-stroke" d="M0 0l40 0 0 30 -40 0z"/>
       </g>
       </svg>
 
@@ -333,6 +387,7 @@ test "bands of one color that touch are one blob" with scenarios {
       #808080 M50 10l10 0 0 10 -10 0z
       #ffffff M115 10l5 0 0 10 -10 0 0 -5z
       """
+    expect run.stdout.contains(`<g id="blobs-bd8e09d5">`)
   })
 }
 
@@ -349,6 +404,7 @@ test "a patch is measured whole, though it spans two bands of its color" with sc
       #d2b48c M80 0l30 0 0 5 -1 10 -4 5 -5 5 0 5 -20 0z
       #ff0000 M110 0l10 0 0 30 -20 0 0 -5 5 -5 4 -5 1 -10z
       """
+    expect run.stdout.contains(`<g id="blobs-ef677f29">`)
   })
 }
 
@@ -363,6 +419,7 @@ test "two colors can take turns" with scenarios {
       #000000 M40 0l20 0 0 10 -20 0z
       #d2b48c M60 0l20 0 0 10 -20 0z
       """
+    expect run.stdout.contains(`<g id="blobs-98cece1b">`)
   })
 }
 
@@ -388,6 +445,7 @@ test "one color named four times is one blob" with scenarios {
     expect paths_in(run.stdout) == """
       #808000 M0 0l60 0 0 40 -60 0z
       """
+    expect run.stdout.contains(`<g id="blobs-7e01769b">`)
   })
 }
 

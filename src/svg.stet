@@ -41,8 +41,9 @@ fn length(pixels: Side, pixel_size: PixelSize?) -> Text {
 fn id_of(paths: Str) -> Text { "blobs-{crc.crc32(0, paths).hex(8)}" }
 
 // A viewer blends each path's edge with the background, which would show as a pale line between
-// blobs. So the blobs are painted twice: first with strokes that are a screen pixel wide, to cover
-// the background, and then on top with none, since a stroke would spill over the next blob.
+// blobs. So the blobs are painted twice. The first coat covers the background, with crisp edges,
+// which aren't blended, and strokes that are a screen pixel wide. The top coat is smooth, and has
+// no strokes, since they would spill over the next blob.
 pub fn draw(pattern: Pattern, palette: Palette, pixel_size: PixelSize? = none) -> Text
     uses nothing {
   var paths = ""
@@ -55,7 +56,7 @@ pub fn draw(pattern: Pattern, palette: Palette, pixel_size: PixelSize? = none) -
   id = id_of(paths)
   """
     <svg xmlns="http://www.w3.org/2000/svg" xmlns:xlink="http://www.w3.org/1999/xlink" width="{length(width, pixel_size)}" height="{length(height, pixel_size)}" viewBox="{view_box}" stroke-linejoin="round" stroke-width="0">
-    <use xlink:href="#{id}" stroke-width="1"/>
+    <use xlink:href="#{id}" stroke-width="1" shape-rendering="crispEdges"/>
     <g id="{id}">
     {paths}</g>
     </svg>

@@ -4,7 +4,7 @@ import ./viewer { View }
 test "a hole is part of its blob's path" {
   expect draw(sketch("000 030 000"), Palette.woodland()) == """
     <svg xmlns="http://www.w3.org/2000/svg" xmlns:xlink="http://www.w3.org/1999/xlink" width="3" height="3" viewBox="0 0 30 30" stroke-linejoin="round" stroke-width="0">
-    <use xlink:href="#blobs-93c92fac" stroke-width="1"/>
+    <use xlink:href="#blobs-93c92fac" stroke-width="1" shape-rendering="crispEdges"/>
     <g id="blobs-93c92fac">
     <path fill="#23241f" stroke="#23241f" vector-effect="non-scaling-stroke" d="M0 0l30 0 0 30 -30 0zM15 10l-5 5 5 5 5 -5z"/>
     <path fill="#ab9e73" stroke="#ab9e73" vector-effect="non-scaling-stroke" d="M15 10l5 5 -5 5 -5 -5z"/>

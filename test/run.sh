@@ -10,7 +10,7 @@ set -eu
 cmp saved.svg printed.svg
 
 # A designer may keep only the seed, so a change to what it draws has to be a deliberate one.
-test "$(cksum < saved.svg)" = "3942243037 130857"
+test "$(cksum < saved.svg)" = "3381105603 130886"
 
 "$PROGRAM" --size 128 -o tile.svg 2> report
 grep -q '^54 blobs, the smallest of 17 pixels$' report
@@ -44,7 +44,7 @@ cmp report printed_report
 grep -q 744,200 report
 cmp sheet.svg - <<'END'
 <svg xmlns="http://www.w3.org/2000/svg" xmlns:xlink="http://www.w3.org/1999/xlink" width="3050mm" height="1525mm" viewBox="0 0 12200 6100" stroke-linejoin="round" stroke-width="0">
-<use xlink:href="#blobs-2ad2a1d4" stroke-width="1"/>
+<use xlink:href="#blobs-2ad2a1d4" stroke-width="1" shape-rendering="crispEdges"/>
 <g id="blobs-2ad2a1d4">
 <path fill="#55683c" stroke="#55683c" vector-effect="non-scaling-stroke" d="M0 0l12200 0 0 6100 -12200 0z"/>
 </g>
@@ -53,7 +53,7 @@ END
 
 # The design for a seed is kept at other shapes and scales too.
 "$PROGRAM" --size 700x300 --scale 200x100 --seed 7 --repeat across > oblong.svg
-test "$(cksum < oblong.svg)" = "3121958152 426421"
+test "$(cksum < oblong.svg)" = "532088996 426450"
 
 # The longest tiles. Each is 64 scales long, and so has about 64 times 55 blobs, since only its
 # short edges are cut.
