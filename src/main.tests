@@ -34,6 +34,18 @@ test "the report gives the weights that were asked for" with scenarios {
   })
 }
 
+test "the report rounds an exact half up, and anything less down" with scenarios {
+  (options, line) = each(
+    ("--size 20 -w 28.75,18.75,26.25,26.25", "#23241f   28.8%   28.8%"),
+    ("--size 10 -c tan,black,tan,olive -w 20,15,3,42", "#d2b48c   29.0%   28.8%"),
+    ("--size 20 -w 28.7499,18.7501,26.25,26.25", "#23241f   28.8%   28.7%"),
+  )
+  with_tool(() => {
+    run = run_command("{options} -m 0 -o tile.svg")
+    expect run.exit_code == 0 and run.stdout == "" and run.stderr.lines()[1] == line
+  })
+}
+
 test "a tile that's smaller than the minimum area is one blob" with scenarios {
   with_tool(() => {
     expect run_command("--size {each("1", "2", "3", "16", "1x40", "40x2")} -m 1000").stdout
