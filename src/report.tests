@@ -1,3 +1,4 @@
+import big { Nat }
 import ./samples { sketch }
 
 test "the report gives each color's share beside the one that was wanted" {
@@ -36,3 +37,42 @@ test "a color's weights are added up before they're rounded" {
     2 blobs, the smallest of 1 pixel
     """
 }
+
+// A count of tenths of a percent, which has a half just above it.
+type Tenths = Int where 0 <= it <= 999
+
+fn as_percent(tenths: Int) -> Text { "{tenths / 10}.{tenths % 10}%" }
+
+fn first_color_line(rows: Str, colors: Str, weights: Str) -> List<Text> {
+  palette = Palette.read(colors) else panic("not a palette")
+  report = describe(sketch(rows), palette, Weights.read(weights) else panic("not weights"))
+  report.lines()[1].words().map(word => "{word}")
+}
+
+test "a share that's exactly on a half goes up, and one that's under it goes down" (below: Tenths) {
+  // Of 4,000 pixels, two are half of a tenth of a percent.
+  for (extra, expected) in [(1, below), (2, below + 1), (3, below + 1)] {
+    count = 4 * below + extra
+    row = "0".repeat(count) + "1".repeat(4000 - count)
+    expect first_color_line(row, "111,222,333,444", "1,1,1,1")[1] == as_percent(expected)
+  }
+}
+
+type Digits = Int where 1 <= it <= 40
+
+test "a color's weight is rounded exactly, however long it is and however it's split" (
+  below: Tenths,
+  digits: Digits,
+  sliver: Digits,
+) {
+  unit = Nat.from_u64(10).pow(digits + 1)
+  half = unit.mul(Nat.from_u64(u64(2 * below + 1)))
+  whole = unit.mul(Nat.from_u64(2000))
+  (one, part) = (Nat.from_u64(1), Nat.from_u64(u64(sliver)))
+  for (sum, expected) in [(less(half, one), below), (half, below + 1), (half.add(one), below + 1)] {
+    weights = "{less(sum, part)},{less(less(whole, sum), one)},{part},{one}"
+    expect first_color_line("0", "tan,black,tan,olive", weights)[2] == as_percent(expected)
+  }
+}
+
+fn less(a: Nat, b: Nat) -> Nat { a.checked_sub(b) else panic("it would be negative") }
