@@ -36,6 +36,8 @@ These hold for every shape, scale and repeat, and whether or not a color is name
   neighbour that was merged into.
 - The weights are met before merging, over the whole tile. Merging then moves the shares, and can
   remove a color altogether, as with `-m 20000` or `-w 30,1,30,30`. Only the report says so.
+- The report's percentages are rounded from the exact pixel counts, and the weights as they were
+  written. An exact half always rounds up, in both columns.
 - A color's `wanted` is the sum of its bands' weights, rounded only then. Its line stays in the
   report even if its share is 0.
 - With four different colors, each A by B pixels of `--scale AxB` hold about 55 blobs. Blobs are

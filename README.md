@@ -22,6 +22,8 @@ The report goes to standard error. For woodland.svg, it's:
     #ab9e73   25.3%   25.0%
     53 blobs, the smallest of 294 pixels
 
+An exact half rounds up, so 28.75% is shown as 28.8%.
+
 | Option | Meaning | Default |
 |-|-|-|
 | `-c`, `--colors` | Four opaque colors, as hex digits or CSS names, one for each band from the lowest up. Any of them may be the same | woodland |
@@ -87,7 +89,7 @@ than 55, as scattered dots.
 
 **Proved**
 
-The proofs are about the pattern's pixels. Reading the options, drawing the pixels as SVG and
+Most of the proofs are about the pattern's pixels. Reading the options, drawing the pixels as SVG and
 printing the report are only tested.
 
 - Every noise value gets a band from 0 to 3, and a higher value never gets a lower band.
@@ -108,8 +110,9 @@ printing the report are only tested.
 - Merging always finishes, and can't crash unless memory runs out.
 - The seed, size, scale and weights that were asked for are the ones used to make the bands. That
   the noise and the bands then follow them is only tested.
-- The report is given the pattern that was drawn, and counts each color's pixels correctly. The
-  percentages that it prints aren't proved.
+- The report is given the pattern that was drawn, and counts each color's pixels correctly.
+- The report's rounding takes any fraction to the nearest tenth of a percent, and an exact half up.
+  Adding up the weights, choosing the fractions and printing them are only tested.
 - The warning comes before the report if the SVG is over 10,000,000 bytes, and never otherwise.
 
 The proofs rely on the claims of Stet's libraries. They define "connected" and "touch" in

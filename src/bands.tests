@@ -8,16 +8,14 @@ test "a value on a cut gets the band above it" {
 
 test "the lowest values go to the first band" {
   field = [0.9, -0.3, 0.1, 0.5, -0.8]
-  expect cut(field, Weights { of_band: [2.0, 1.0, 1.0, 1.0] }) == [3, 0, 1, 2, 0]
+  expect cut(field, Weights([2, 1, 1, 1])) == [3, 0, 1, 2, 0]
 }
 
 test "each band gets its share, to within a value" (amounts: [u8; 4], size: u8) {
-  var of_band = [0.0; 4]
-  for band, amount in amounts { of_band[band] = F64(amount) / 10.0 }
-  if not are_weights(of_band) { return }
+  if amounts.all(amount => amount == 0) { return }
 
   field = List.filled_by(size, i => F64(i).sin())
-  bands = cut(field, Weights { of_band })
+  bands = cut(field, Weights(arrays.map(amounts, amount => u64(amount))))
   total = amounts.sum(amount => Int(amount))
   for band, amount in amounts {
     count = bands.count(each => each == band)
@@ -34,13 +32,13 @@ test "weights can't be negative, all zero or endless" {
 }
 
 test "weights are read from four numbers" {
-  expect Weights.read("1, 2,0,0.5") == Weights { of_band: [2.0, 4.0, 0.0, 1.0] }
-  expect Weights.read("+1,.5,-0,1.e1") == Weights { of_band: [2.0, 1.0, 0.0, 20.0] }
+  expect Weights.read("1, 2,0,0.5") == Weights([2, 4, 0, 1])
+  expect Weights.read("+1,.5,-0,1.e1") == Weights([2, 1, 0, 20])
   expect Weights.read(each("", "1,2,3", "1,2,3,4,5", "1,2,3,x", "1,2,3,-4", "1,2,3,nan")) is none
 }
 
 test "weights are refused if they're too far apart for a float" {
-  expect Weights.read("1e308,1e308,0,0") == Weights { of_band: [1.0, 1.0, 0.0, 0.0] }
+  expect Weights.read("1e308,1e308,0,0") == Weights([1, 1, 0, 0])
   expect Weights.read("1,1,1,{each("1e309", "1e-309", "1e99999999999", "1e-99999999999")}") is none
 }
 
@@ -61,5 +59,8 @@ test "weights are read in the proportions that were written" (amounts: [u16; 4],
 
   written = amounts.map(amount => decimal.text(amount, zeros)).join(",")
   weights = Weights.read(written) else panic("{written} was refused")
-  for band, amount in amounts { expect weights.share([band]) == F64(amount) / F64(total) }
+  for band, amount in amounts {
+    expect weights.sum_of([band]).mul(Nat.from_u64(u64(total)))
+      == weights.total().mul(Nat.from_u64(amount))
+  }
 }

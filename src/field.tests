@@ -58,7 +58,7 @@ test "doubling the size and the scale gives the same design" (a: Extent, b: Exte
 fn sides(text: Str) -> Extent { Extent.read(text) else panic("not an extent: {text}") }
 
 fn bands_for(size: Extent, scale: Extent, seed: u64) -> List<Band> {
-  bands.cut(generate(size, scale, seed), Weights { of_band: [1.0; 4] })
+  bands.cut(generate(size, scale, seed), Weights([1; 4]))
 }
 
 fn blob_count(size: Extent, scale: Extent, seed: u64) -> Int {

@@ -28,7 +28,7 @@ data Options {
   pixel_size: PixelSize?,  // a pixel's real size, in mm, cm or in, as in 2.5mm
   seed: u64 = 1,  // each seed gives a different design
   min_area: Size?,  // the smallest blob, in pixels (default: a thousandth of the scale or tile)
-  weights: Weights = Weights { of_band: [1.0; 4] },  // how much of each entry in --colors
+  weights: Weights = Weights([1; 4]),  // how much of each entry in --colors
   out: cli.File?,  // where to save the SVG (default: standard output)
 }
 

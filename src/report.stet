@@ -1,10 +1,26 @@
 // Tells the designer how much of each color the pattern has, and how many blobs.
+import big { Nat }
 import colors { Color }
+import decimal
 import ./bands { Weights }
 import ./palette { Palette }
 import ./pattern { Pattern }
 
-fn percent(share: F64) -> Text { "{(share * 100.0).to_fixed(1)}%".pad_start(6) }
+// Returns the nearest whole number of thousandths. An exact half goes up.
+fn thousandths(part: Nat, whole: Nat) -> Nat {
+  require not whole.is_zero()
+  claim (2 * result.value() - 1) * whole.value() <= 2000 * part.value()
+  claim 2000 * part.value() < (2 * result.value() + 1) * whole.value()
+
+  raised = part.mul(Nat.from_u64(2000)).add(whole)
+  division = raised.div_rem(whole.add(whole)) else panic("the whole isn't 0")
+  division.quotient
+}
+
+fn percent(part: Nat, whole: Nat) -> Text {
+  tenths = thousandths(part, whole).to_u64() else panic("a part is at most the whole")
+  "{decimal.text(tenths, 1)}%".pad_start(6)
+}
 
 // Returns how many pixels have this color.
 fn area_of_color(pattern: Pattern, palette: Palette, color: Color) -> Int {
@@ -43,15 +59,12 @@ proof fn areas_add_up(pattern: Pattern, palette: Palette, color: Color, end: Int
   }
 }
 
-fn share_of(pattern: Pattern, palette: Palette, color: Color) -> F64 {
-  F64(area_of_color(pattern, palette, color)) / F64(pattern.tile.area())
-}
-
 pub fn describe(pattern: Pattern, palette: Palette, weights: Weights) -> Text {
   var lines: List<Text> = ["color     share  wanted"]
   for band in palette.first_bands() {
-    share = percent(share_of(pattern, palette, palette.of_band[band]))
-    wanted = percent(weights.share(palette.bands_like(band)))
+    area = area_of_color(pattern, palette, palette.of_band[band])
+    share = percent(Nat.from_u64(u64(area)), Nat.from_u64(u64(pattern.tile.area())))
+    wanted = percent(weights.sum_of(palette.bands_like(band)), weights.total())
     lines.push("{palette.hex(band)}  {share}  {wanted}")
   }
 

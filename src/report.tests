@@ -1,8 +1,7 @@
-import big { Nat }
 import ./samples { sketch }
 
 test "the report gives each color's share beside the one that was wanted" {
-  weights = Weights { of_band: [5.0, 2.0, 1.0, 0.0] }
+  weights = Weights([5, 2, 1, 0])
   expect describe(sketch("010 000 122"), Palette.woodland(), weights) == """
     color     share  wanted
     #23241f   55.6%   62.5%
@@ -13,13 +12,13 @@ test "the report gives each color's share beside the one that was wanted" {
     """
 }
 
-fn describe_in(colors: Str, weights: [F64; 4], rows: Str) -> Text {
+fn describe_in(colors: Str, weights: [u64; 4], rows: Str) -> Text {
   palette = Palette.read(colors) else panic("not a palette")
-  describe(sketch(rows), palette, Weights { of_band: weights })
+  describe(sketch(rows), palette, Weights(weights))
 }
 
 test "each different color has one line, in the order in which they're first named" {
-  expect describe_in("tan,black,tan,olive", [1.0, 2.0, 3.0, 2.0], "000 033") == """
+  expect describe_in("tan,black,tan,olive", [1, 2, 3, 2], "000 033") == """
     color     share  wanted
     #d2b48c   66.7%   50.0%
     #000000    0.0%   25.0%
@@ -30,7 +29,7 @@ test "each different color has one line, in the order in which they're first nam
 
 test "a color's weights are added up before they're rounded" {
   // Two thirds are 66.7%, though each of them is 33.3%.
-  expect describe_in("tan,tan,black,black", [1.0, 1.0, 1.0, 0.0], "02") == """
+  expect describe_in("tan,tan,black,black", [1, 1, 1, 0], "02") == """
     color     share  wanted
     #d2b48c   50.0%   66.7%
     #000000   50.0%   33.3%
