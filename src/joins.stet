@@ -114,6 +114,11 @@ fn Frame.distance_between(self, from: Point, to: Point) -> Int {
   (@distance_around(to) - @distance_around(from)).floor_mod(2 * (@width + @height))
 }
 
+fn from_top_left(polygon: Polygon) -> Polygon {
+  first = polygon.find_min_by(point => (point.y, point.x)) else panic("a polygon has corners")
+  polygon[first..] + polygon[..first]
+}
+
 // Where a piece ends, its blob goes on clockwise along the frame, until another piece starts.
 fn Frame.close_up(self, take pieces: List<Line>) -> List<Polygon> {
   pieces.sort_by(piece => @distance_around(piece[0]))
@@ -131,7 +136,7 @@ fn Frame.close_up(self, take pieces: List<Line>) -> List<Polygon> {
       polygon.append(@corners_between(end, pieces[at][0]))
     }
 
-    polygons.push(polygon)
+    polygons.push(from_top_left(polygon))
   }
 
   polygons

@@ -239,23 +239,23 @@ fn paths_in(picture: Str) -> Text {
 test "blobs are found and merged by the edges that touch" with scenarios {
   with_tool(() => {
     expect paths_in(run_command("--size 5x5 --scale 5 --repeat both --seed 7 -m 3").stdout) == """
-      #5e4631 M14 0l0 5 1 4 1 6 0 10 -1 6 -1 4 0 15 -14 0 0 -50zM50 25l-5 -5 -5 0 0 -5 10 -10z
-      #23241f M50 5l-10 10 0 5 -5 0 -4 5 -1 10 0 10 5 4 10 1 -31 0 0 -15 1 -4 1 -6 0 -10 -1 -6 -1 -4 0 -5 36 0z
-      #ab9e73 M50 30l-5 0 -10 10 -5 0 0 -5 1 -10 4 -5 10 0 5 5z
-      #55683c M45 50l-10 -1 -5 -4 0 -5 5 0 10 -10 5 0 0 20z
+      #5e4631 M0 0l14 0 0 5 1 4 1 6 0 10 -1 6 -1 4 0 15 -14 0zM50 5l0 20 -5 -5 -5 0 0 -5z
+      #23241f M14 0l36 0 0 5 -10 10 0 5 -5 0 -4 5 -1 10 0 10 5 4 10 1 -31 0 0 -15 1 -4 1 -6 0 -10 -1 -6 -1 -4z
+      #ab9e73 M35 20l10 0 5 5 0 5 -5 0 -10 10 -5 0 0 -5 1 -10z
+      #55683c M45 30l5 0 0 20 -5 0 -10 -1 -5 -4 0 -5 5 0z
       """
 
     expect paths_in(run_command("--size 5 --repeat across --seed 7 -m 3").stdout) == """
-      #ab9e73 M0 0l20 0 0 5 -5 5 -3 5 -3 10 -4 5 -5 0zM50 30l-5 0 -10 10 -5 0 0 -5 1 -10 4 -3 10 -4 1 -3 -1 -5 -5 -5 0 -5 10 0z
-      #23241f M0 30l5 0 4 -5 3 -10 3 -5 5 -5 0 -5 20 0 0 5 5 5 1 5 -1 3 -10 4 -4 3 -1 10 0 15 -30 0z
-      #55683c M50 50l-20 0 0 -10 5 0 10 -10 5 0z
+      #ab9e73 M0 0l20 0 0 5 -5 5 -3 5 -3 10 -4 5 -5 0zM40 0l10 0 0 30 -5 0 -10 10 -5 0 0 -5 1 -10 4 -3 10 -4 1 -3 -1 -5 -5 -5z
+      #23241f M20 0l20 0 0 5 5 5 1 5 -1 3 -10 4 -4 3 -1 10 0 15 -30 0 0 -20 5 0 4 -5 3 -10 3 -5 5 -5z
+      #55683c M45 30l5 0 0 20 -20 0 0 -10 5 0z
       """
 
     expect paths_in(run_command("--size 5 --repeat down --seed 7 -m 3").stdout) == """
-      #5e4631 M14 0l0 5 1 4 1 6 0 10 -1 6 -1 4 0 15 -14 0 0 -50z
-      #23241f M50 0l0 20 -5 0 -10 1 -4 4 -1 10 0 10 5 4 10 1 -31 0 0 -15 1 -4 1 -6 0 -10 -1 -6 -1 -4 0 -5z
+      #5e4631 M0 0l14 0 0 5 1 4 1 6 0 10 -1 6 -1 4 0 15 -14 0z
+      #23241f M14 0l36 0 0 20 -5 0 -10 1 -4 4 -1 10 0 10 5 4 10 1 -31 0 0 -15 1 -4 1 -6 0 -10 -1 -6 -1 -4z
       #ab9e73 M35 21l10 -1 5 0 0 10 -5 0 -10 10 -5 0 0 -5 1 -10z
-      #55683c M45 50l-10 -1 -5 -4 0 -5 5 0 10 -10 5 0 0 20z
+      #55683c M45 30l5 0 0 20 -5 0 -10 -1 -5 -4 0 -5 5 0z
       """
 
     expect paths_in(run_command("--size 5 --repeat none --seed 7 -m 3").stdout) == """
@@ -441,10 +441,10 @@ test "a color that's named again with no weight changes no blob" with scenarios 
     run = run_command("{shape} -c tan,black,olive,tan -w 1,1,1,0 -m 3")
     expect run.exit_code == 0 and run.stderr.contains("33.3%")
     expect paths_in(run.stdout) == """
-      #000000 M23 0l-1 5 -1 10 0 10 4 5 10 0 5 5 0 10 5 4 5 -1 0 2 -19 0 -2 -5 -4 -1 -1 1 -1 5 -23 0 0 -2 5 -1 4 -2 1 -10 0 -10 -5 -5 -5 0 0 -20zM50 15l-5 -4 -10 -3 -2 -3 -2 -5 19 0z
-      #808000 M31 0l2 5 2 3 10 3 5 4 0 5 -5 0 -10 1 -5 4 0 5 -5 0 -4 -5 0 -10 1 -10 1 -5zM23 50l1 -5 1 -1 4 1 2 5z
-      #d2b48c M50 35l-5 5 -5 0 0 -5 -5 -5 -5 0 0 -5 5 -4 10 -1 5 0zM0 20l5 0 5 5 0 5 -5 0 -5 5z
-      #808000 M50 48l-5 1 -5 -4 0 -5 5 0 5 -5zM0 35l5 -5 5 0 0 5 -1 10 -4 2 -5 1z
+      #000000 M0 0l23 0 -1 5 -1 10 0 10 4 5 10 0 5 5 0 10 5 4 5 -1 0 2 -19 0 -2 -5 -4 -1 -1 1 -1 5 -23 0 0 -2 5 -1 4 -2 1 -10 0 -10 -5 -5 -5 0zM31 0l19 0 0 15 -5 -4 -10 -3 -2 -3z
+      #808000 M23 0l8 0 2 5 2 3 10 3 5 4 0 5 -5 0 -10 1 -5 4 0 5 -5 0 -4 -5 0 -10 1 -10zM25 44l4 1 2 5 -8 0 1 -5z
+      #d2b48c M45 20l5 0 0 15 -5 5 -5 0 0 -5 -5 -5 -5 0 0 -5 5 -4zM0 20l5 0 5 5 0 5 -5 0 -5 5z
+      #808000 M50 35l0 13 -5 1 -5 -4 0 -5 5 0zM5 30l5 0 0 5 -1 10 -4 2 -5 1 0 -13z
       """
   })
 }

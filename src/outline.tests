@@ -3,7 +3,7 @@ import ./bands
 import ./extent { Extent }
 import ./samples { Scatter, SmallSide, bands_of, sketch, winding_number }
 import ./specks
-import ./tile { Tile }
+import ./tile { Repeat, Tile }
 import ./viewer { distance_to_side }
 
 fn corners(polygon: Polygon) -> Text { polygon.map(point => "{point.x},{point.y}").join(" ") }
@@ -19,7 +19,7 @@ fn twice_the_area(polygon: Polygon) -> Int {
 }
 
 test "a blob that fills the tile is a square" {
-  expect outlines(sketch("11 11"))[0].map(corners) == ["0,0 20,0 20,20 0,20"]
+  expect outlines(sketch("11 11", each(Repeat.all)))[0].map(corners) == ["0,0 20,0 20,20 0,20"]
 }
 
 test "a lone pixel is a diamond" {

@@ -10,7 +10,7 @@ set -eu
 cmp saved.svg printed.svg
 
 # A designer may keep only the seed, so a change to what it draws has to be a deliberate one.
-test "$(cksum < saved.svg)" = "3381105603 130886"
+test "$(cksum < saved.svg)" = "2336157873 130923"
 
 "$PROGRAM" --size 128 -o tile.svg 2> report
 grep -q '^54 blobs, the smallest of 17 pixels$' report
@@ -53,7 +53,7 @@ END
 
 # The design for a seed is kept at other shapes and scales too.
 "$PROGRAM" --size 700x300 --scale 200x100 --seed 7 --repeat across > oblong.svg
-test "$(cksum < oblong.svg)" = "532088996 426450"
+test "$(cksum < oblong.svg)" = "1970727517 426487"
 
 # The longest tiles. Each is 64 scales long, and so has about 64 times 55 blobs, since only its
 # short edges are cut.
