@@ -40,8 +40,9 @@ These hold for every shape, scale and repeat, and whether or not a color is name
   written. An exact half always rounds up, in both columns.
 - A color's `wanted` is the sum of its bands' weights, rounded only then. Its line stays in the
   report even if its share is 0.
-- With four different colors, each A by B pixels of `--scale AxB` hold about 55 blobs. Blobs are
-  about A/B times as wide as they're tall, and an oblong tile doesn't stretch them.
+- With four different colors and even weights, each A by B pixels of `--scale AxB` hold about 55
+  blobs. That's a rough guide, and README.md says where it's far off. Blobs are about A/B times as
+  wide as they're tall, and an oblong tile doesn't stretch them.
 - Doubling both the size and the scale gives the same design, with finer outlines.
 - The default minimum area goes by the scale as it was given, and not as it's rounded to fit.
 - Each number in `--size` and `--scale` may have a plus sign or leading zeros. The `x` is lowercase.

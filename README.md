@@ -28,7 +28,7 @@ An exact half rounds up, so 28.75% is shown as 28.8%.
 |-|-|-|
 | `-c`, `--colors` | Four opaque colors, as hex digits or CSS names, one for each band from the lowest up. Any of them may be the same | woodland |
 | `--size` | The tile's width and height as `WxH`, each from 1 to 65,535 pixels. `N` means `NxN` | 512 |
-| `--scale` | How large the blobs are, written as `--size` is. Each `AxB` pixels hold about 55 blobs, so `1024x200` gives stripes | the tile's shorter side |
+| `--scale` | How large the blobs are, written as `--size` is. Each `AxB` pixels hold roughly 55 blobs, so `1024x200` gives stripes | the tile's shorter side |
 | `--repeat` | Which edges touch: `across` for left and right, `down` for top and bottom, `both` or `none` | both |
 | `--pixel-size` | A pixel's real size, such as `2.5mm`, in `mm`, `cm` or `in`. It's above 0 and at most 1000, in plain digits, with up to three decimals and a digit on each side of any point | no unit |
 | `--seed` | Chooses the design, from 0 to 2^64 - 1 | 1 |
@@ -69,6 +69,10 @@ The report has a line for each different color, in the order in which they're fi
     31 blobs, the smallest of 271 pixels
 
 ## How near the blobs come to the scale
+
+The 55 blobs for each scale are a rough guide, for four different colors with even weights. Uneven
+weights can give far fewer, such as 7 with `-w 1,0,0,1`. Scales from about 16 to 31 give up to about
+95, with single pixels that `-m 2` clears.
 
 The noise has to meet itself at the tile's edges, whatever `--repeat` is, so its grid is rounded to
 a whole number of cells. A scale has five of the coarsest cells. The width and the height are each
