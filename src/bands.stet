@@ -1,5 +1,4 @@
 // Cuts a field of noise into four bands, each of which is given a color.
-import arrays
 import big { Nat }
 import decimal
 import sorted
@@ -10,11 +9,17 @@ pub type Band = Int where 0 <= it <= 3
 pub data Weights { of_band: [Nat; 4] } where are_weights(as_floats(of_band))
 
 pub fn Weights.new(amounts: [u64; 4]) -> Weights {
-  Weights { of_band: arrays.map(amounts, amount => Nat.from_u64(amount)) }
+  [a, b, c, d] = amounts
+  Weights { of_band: [Nat.from_u64(a), Nat.from_u64(b), Nat.from_u64(c), Nat.from_u64(d)] }
 }
 
 pub fn as_floats(amounts: [Nat; 4]) -> [F64; 4] {
-  arrays.map(amounts, amount => amount.to_integer().to_float() else F64.infinity())
+  var floats = [0.0; 4]
+  for band, amount in amounts {
+    floats[band] = amount.to_integer().to_float() else F64.infinity()
+  }
+
+  floats
 }
 
 pub fn are_weights(amounts: [F64; 4]) -> Bool {

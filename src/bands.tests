@@ -14,8 +14,9 @@ test "the lowest values go to the first band" {
 test "each band gets its share, to within a value" (amounts: [u8; 4], size: u8) {
   if amounts.all(amount => amount == 0) { return }
 
+  [a, b, c, d] = amounts
   field = List.filled_by(size, i => F64(i).sin())
-  bands = cut(field, Weights(arrays.map(amounts, amount => u64(amount))))
+  bands = cut(field, Weights([a, b, c, d]))
   total = amounts.sum(amount => Int(amount))
   for band, amount in amounts {
     count = bands.count(each => each == band)
