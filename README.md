@@ -93,8 +93,8 @@ than 55, as scattered dots.
 
 **Proved**
 
-Most of the proofs are about the pattern's pixels. Reading the options, drawing the pixels as SVG and
-printing the report are only tested.
+Most of the proofs are about the pattern's pixels. Reading the options, drawing the pixels as SVG
+and printing the report are only tested.
 
 - Every noise value gets a band from 0 to 3, and a higher value never gets a lower band.
 - The bands don't depend on `--repeat` or `--colors`. With `-m 0`, each pixel has the color that was
@@ -117,7 +117,8 @@ printing the report are only tested.
 - The report is given the pattern that was drawn, and counts each color's pixels correctly.
 - The report's rounding takes any fraction to the nearest tenth of a percent, and an exact half up.
   Adding up the weights, choosing the fractions and printing them are only tested.
-- The warning comes before the report if the SVG is over 10,000,000 bytes, and never otherwise.
+- The report has the warning before it if the SVG is over 10,000,000 bytes, and not if it's smaller
+  or exactly that size.
 
 The proofs rely on the claims of Stet's libraries. They define "connected" and "touch" in
 src/regions.stet and src/tile.stet, "merge" in src/merge_rules.stet, and a pixel's color in
