@@ -22,7 +22,9 @@ The report goes to standard error. For woodland.svg, it's:
     #ab9e73   25.3%   25.0%
     53 blobs, the smallest of 294 pixels
 
-An exact half rounds up, so 28.75% is shown as 28.8%.
+A color has its line even if its share is 0. The percentages are worked out from the exact pixel
+counts and the weights as they were written, and are rounded only at the end. An exact half rounds
+up in both columns, so 28.75% is shown as 28.8%.
 
 | Option | Meaning | Default |
 |-|-|-|
@@ -100,9 +102,9 @@ and printing the report are only tested.
 - The bands don't depend on `--repeat` or `--colors`. With `-m 0`, each pixel has the color that was
   named for its band.
 - Every pixel belongs to exactly one blob. A blob is one connected patch, and its area is the number
-  of its pixels. Blobs are numbered in the reading order of their first pixels.
-- Pixels touch along a side, and across the edges that `--repeat` names. No blob reaches around any
-  other edge.
+  of its pixels. Blobs are numbered from 0, in the reading order of their first pixels.
+- Pixels touch along a side, and not at a corner. They also touch across the edges that `--repeat`
+  names, and no blob reaches around any other edge.
 - No two touching blobs share a color, even if a color is named twice.
 - Every blob is at least the minimum area that was asked for, or else the default, unless the whole
   tile is smaller. That counts all of a blob's pixels. Its smoothed path can be smaller, and so can
@@ -132,13 +134,14 @@ src/painting.stet.
 **Only tested**
 - The SVG has one path for each blob, shows each pixel's center in its blob's color, and lets no
   background through. The tests use a small viewer of their own.
-- The paths fill the tile with no gap or overlap. Outlines are smoothed across an edge that repeats
-  as they are inside, to a tenth of a pixel, and meet exactly at the join.
+- The paths stay inside the tile, and fill it with no gap or overlap. Outlines are smoothed across
+  an edge that repeats as they are inside, to a tenth of a pixel, and meet exactly at the join.
 - A tile that's pasted into a web page after another looks as it does alone.
 - The options are read as described, and weights in the same proportions give the same picture.
 - Another seed gives other noise.
 - The bands meet the weights, the noise has no seam, and no part of a tile is a copy of another.
-- The blobs' count and shape follow the scale, and doubling the size and scale keeps the design.
+- The blobs' count and shape follow the scale, and doubling the size and scale gives the same design
+  with finer outlines.
 - `--pixel-size` gives the exact width and height, and changes nothing else.
 - The report's percentages, blob count and smallest blob match the picture. It has one line for each
   different color, which wants the sum of that color's weights.
