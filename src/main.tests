@@ -1,7 +1,8 @@
 // These tests run the real main on a simulated machine.
 import server/scenarios { CommandResult, check_all_or_nothing, read_file, run_command }
-import ./samples { flood_fill, merge_slowly, winding_number }
-import ./viewer { View, attribute, polygons_of }
+import ./read_back { attribute, color_at_each_pixel, fill_of, path_at_each_pixel, paths_in }
+import ./samples { flood_fill, merge_slowly }
+import ./viewer { View }
 
 fn with_tool(scene: fn()) {
   scenarios.run(main, autostart: false, files: [("old.svg", "an older picture")], scene)
@@ -48,9 +49,8 @@ test "the report rounds an exact half up, and anything less down" with scenarios
 
 test "a tile that's smaller than the minimum area is one blob" with scenarios {
   with_tool(() => {
-    expect run_command("--size {each("1", "2", "3", "16", "1x40", "40x2")} -m 1000").stdout
-        .count("<path")
-      == 1
+    size = each("1", "2", "3", "16", "1x40", "40x2")
+    expect paths_in(run_command("--size {size} -m 1000").stdout).size == 1
   })
 }
 
@@ -130,24 +130,6 @@ test "whatever fails, the file is the old picture or the new one" with scenarios
   with_tool(() => check_all_or_nothing("--size 8 -o old.svg"))
 }
 
-// Returns the position of the one path that covers each pixel's center.
-fn path_at_each_pixel(paths: [Str], size: Extent) -> List<Int> {
-  var path_at = List.filled(size.area(), -1)
-  for position, path in paths {
-    polygons = polygons_of(path)
-    for pixel in 0..path_at.size {
-      (x, y) = (pixel % size.width, pixel / size.width)
-      if winding_number(polygons, F64(x * 10 + 5), F64(y * 10 + 5)) != 0 {
-        expect path_at[pixel] == -1
-        path_at[pixel] = position
-      }
-    }
-  }
-
-  expect not path_at.has(-1)
-  path_at
-}
-
 test "the picture keeps the rules when it's read back, and the report is true" with scenarios {
   (size, scale) = each((Extent.square(30), "30"), (Extent { width: 33, height: 13 }, "40x20"))
   colors = ["#111111", "#222222", "#333333", "#444444"]
@@ -156,12 +138,9 @@ test "the picture keeps the rules when it's read back, and the report is true" w
   with_tool(() => {
     shape = "--size {size} --scale {scale} --repeat {repeat}"
     run = run_command("{shape} --seed {seed} -m {min_area} -w {weights} -c 111,222,333,444")
-    paths = run.stdout.lines().filter(line => line.starts_with("<path"))
-    path_at = path_at_each_pixel(paths, size)
-    band_at = path_at.map(position => {
-      band = colors.find_where(color => paths[position].contains("fill=\"{color}\""))
-      bands.Band(band else panic("not one of the colors"))
-    })
+    paths = paths_in(run.stdout)
+    path_at = path_at_each_pixel(run.stdout, size)
+    band_at = color_at_each_pixel(run.stdout, size, colors)
 
     // So each path is one whole patch of its color, and touches no other path of that color.
     expect path_at == flood_fill(Tile { size, repeat }, band_at)
@@ -184,11 +163,10 @@ test "a viewer shows every blob at the minimum area or more" with scenarios {
   with_tool(() => {
     picture = run_command("--size 32 -m 2").stdout
     view = View(picture, 1.0)
-    paths = picture.lines().filter(line => line.starts_with("<path"))
+    paths = paths_in(picture)
     var shown = List.filled(paths.size, 0)
-    for pixel, position in path_at_each_pixel(paths, Extent.square(32)) {
-      color = view.color_of_pixel(32, pixel) else "none"
-      shown[position] += Int(paths[position].contains("fill=\"{color}\""))
+    for pixel, position in path_at_each_pixel(picture, Extent.square(32)) {
+      shown[position] += Int(view.color_of_pixel(32, pixel) == fill_of(paths[position]))
     }
 
     expect shown.filter(area => area < 2) == []
@@ -231,34 +209,34 @@ test "with no minimum, no pixel's color depends on which edges touch" with scena
 }
 
 // Returns the color and the data of each path.
-fn paths_in(picture: Str) -> Text {
-  paths = picture.lines().filter(line => line.starts_with("<path"))
-  paths.map(path => "{attribute(path, "fill") else ""} {attribute(path, "d") else ""}").join("\n")
+fn outlines_in(picture: Str) -> Text {
+  paths_in(picture).map(path => "{fill_of(path)} {attribute(path, "d") else ""}").join("\n")
 }
 
 test "blobs are found and merged by the edges that touch" with scenarios {
   with_tool(() => {
-    expect paths_in(run_command("--size 5x5 --scale 5 --repeat both --seed 7 -m 3").stdout) == """
-      #5e4631 M0 0l14 0 0 5 1 4 1 6 0 10 -1 6 -1 4 0 15 -14 0zM50 5l0 20 -5 -5 -5 0 0 -5z
-      #23241f M14 0l36 0 0 5 -10 10 0 5 -5 0 -4 5 -1 10 0 10 5 4 10 1 -31 0 0 -15 1 -4 1 -6 0 -10 -1 -6 -1 -4z
-      #ab9e73 M35 20l10 0 5 5 0 5 -5 0 -10 10 -5 0 0 -5 1 -10z
-      #55683c M45 30l5 0 0 20 -5 0 -10 -1 -5 -4 0 -5 5 0z
-      """
+    expect outlines_in(run_command("--size 5x5 --scale 5 --repeat both --seed 7 -m 3").stdout)
+      == """
+        #5e4631 M0 0l14 0 0 5 1 4 1 6 0 10 -1 6 -1 4 0 15 -14 0zM50 5l0 20 -5 -5 -5 0 0 -5z
+        #23241f M14 0l36 0 0 5 -10 10 0 5 -5 0 -4 5 -1 10 0 10 5 4 10 1 -31 0 0 -15 1 -4 1 -6 0 -10 -1 -6 -1 -4z
+        #ab9e73 M35 20l10 0 5 5 0 5 -5 0 -10 10 -5 0 0 -5 1 -10z
+        #55683c M45 30l5 0 0 20 -5 0 -10 -1 -5 -4 0 -5 5 0z
+        """
 
-    expect paths_in(run_command("--size 5 --repeat across --seed 7 -m 3").stdout) == """
+    expect outlines_in(run_command("--size 5 --repeat across --seed 7 -m 3").stdout) == """
       #ab9e73 M0 0l20 0 0 5 -5 5 -3 5 -3 10 -4 5 -5 0zM40 0l10 0 0 30 -5 0 -10 10 -5 0 0 -5 1 -10 4 -3 10 -4 1 -3 -1 -5 -5 -5z
       #23241f M20 0l20 0 0 5 5 5 1 5 -1 3 -10 4 -4 3 -1 10 0 15 -30 0 0 -20 5 0 4 -5 3 -10 3 -5 5 -5z
       #55683c M45 30l5 0 0 20 -20 0 0 -10 5 0z
       """
 
-    expect paths_in(run_command("--size 5 --repeat down --seed 7 -m 3").stdout) == """
+    expect outlines_in(run_command("--size 5 --repeat down --seed 7 -m 3").stdout) == """
       #5e4631 M0 0l14 0 0 5 1 4 1 6 0 10 -1 6 -1 4 0 15 -14 0z
       #23241f M14 0l36 0 0 20 -5 0 -10 1 -4 4 -1 10 0 10 5 4 10 1 -31 0 0 -15 1 -4 1 -6 0 -10 -1 -6 -1 -4z
       #ab9e73 M35 21l10 -1 5 0 0 10 -5 0 -10 10 -5 0 0 -5 1 -10z
       #55683c M45 30l5 0 0 20 -5 0 -10 -1 -5 -4 0 -5 5 0z
       """
 
-    expect paths_in(run_command("--size 5 --repeat none --seed 7 -m 3").stdout) == """
+    expect outlines_in(run_command("--size 5 --repeat none --seed 7 -m 3").stdout) == """
       #ab9e73 M0 0l20 0 0 5 -5 5 -3 5 -3 10 -4 5 -5 0z
       #23241f M20 0l30 0 0 20 -5 0 -10 1 -4 4 -1 10 0 15 -30 0 0 -20 5 0 4 -5 3 -10 3 -5 5 -5z
       #ab9e73 M35 21l10 -1 5 0 0 10 -5 0 -10 10 -5 0 0 -5 1 -10z
@@ -284,8 +262,7 @@ test "smoothing across a join moves no pixel to another blob" with scenarios {
     expect run.stderr.contains("{blob_count} blobs, the smallest of 3 pixels")
 
     picture = read_file("tile.svg") else panic("nothing was saved")
-    paths = picture.lines().filter(line => line.starts_with("<path"))
-    expect path_at_each_pixel(paths, Extent.square(5))
+    expect path_at_each_pixel(picture, Extent.square(5))
       == rows.replace(" ", "").bytes.map(digit => Int(digit - '0'))
   })
 }
@@ -387,7 +364,7 @@ test "bands of one color that touch are one blob" with scenarios {
     shape = "--size 12x2 --scale 120 --repeat none --seed 1"
     run = run_command("{shape} -c white,gray,white,black -w 1,1,1,1 -m 0")
     expect run.exit_code == 0 and run.stderr.contains("50.0%")
-    expect paths_in(run.stdout) == """
+    expect outlines_in(run.stdout) == """
       #ffffff M0 0l20 0 0 5 -10 10 0 5 -10 0z
       #808080 M20 0l10 0 0 5 5 5 5 0 0 10 -30 0 0 -5 10 -10z
       #ffffff M30 0l10 0 0 10 -5 0 -5 -5z
@@ -408,7 +385,7 @@ test "a patch is measured whole, though it spans two bands of its color" with sc
     shape = "--size 12x3 --scale 60 --repeat none --seed 7"
     run = run_command("{shape} -c red,tan,blue,#F00 -w 1,1,1,1 -m 3")
     expect run.exit_code == 0 and run.stderr.contains("50.0%")
-    expect paths_in(run.stdout) == """
+    expect outlines_in(run.stdout) == """
       #ff0000 M0 0l10 0 0 5 5 5 4 5 1 10 0 5 -20 0z
       #0000ff M10 0l30 0 0 30 -20 0 0 -5 -1 -10 -4 -5 -5 -5z
       #ff0000 M40 0l30 0 0 30 -30 0z
@@ -425,7 +402,7 @@ test "two colors can take turns" with scenarios {
     shape = "--size 8x1 --scale 100 --repeat none --seed 5"
     run = run_command("{shape} -c black,tan,black,tan -w 1,1,1,1 -m 0")
     expect run.exit_code == 0 and run.stderr.contains("50.0%")
-    expect paths_in(run.stdout) == """
+    expect outlines_in(run.stdout) == """
       #000000 M0 0l20 0 0 10 -20 0z
       #d2b48c M20 0l20 0 0 10 -20 0z
       #000000 M40 0l20 0 0 10 -20 0z
@@ -440,7 +417,7 @@ test "a color that's named again with no weight changes no blob" with scenarios 
     shape = "--size 5 --repeat both --seed 1"
     run = run_command("{shape} -c tan,black,olive,tan -w 1,1,1,0 -m 3")
     expect run.exit_code == 0 and run.stderr.contains("33.3%")
-    expect paths_in(run.stdout) == """
+    expect outlines_in(run.stdout) == """
       #000000 M0 0l23 0 -1 5 -1 10 0 10 4 5 10 0 5 5 0 10 5 4 5 -1 0 2 -19 0 -2 -5 -4 -1 -1 1 -1 5 -23 0 0 -2 5 -1 4 -2 1 -10 0 -10 -5 -5 -5 0zM31 0l19 0 0 15 -5 -4 -10 -3 -2 -3z
       #808000 M23 0l8 0 2 5 2 3 10 3 5 4 0 5 -5 0 -10 1 -5 4 0 5 -5 0 -4 -5 0 -10 1 -10zM25 44l4 1 2 5 -8 0 1 -5z
       #d2b48c M45 20l5 0 0 15 -5 5 -5 0 0 -5 -5 -5 -5 0 0 -5 5 -4zM0 20l5 0 5 5 0 5 -5 0 -5 5z
@@ -454,19 +431,10 @@ test "one color named four times is one blob" with scenarios {
     shape = "--size 6x4 --repeat across --seed 1"
     run = run_command("{shape} -c olive,808000,olive,olive -w 0,0,1,0 -m 5")
     expect run.exit_code == 0 and run.stderr.contains("100.0%")
-    expect paths_in(run.stdout) == """
+    expect outlines_in(run.stdout) == """
       #808000 M0 0l60 0 0 40 -60 0z
       """
     expect run.stdout.contains(`<g id="blobs-7e01769b">`)
-  })
-}
-
-// Returns each pixel's color, as its position in `colors`.
-fn color_at_each_pixel(picture: Str, size: Extent, colors: [Str]) -> List<bands.Band> {
-  paths = picture.lines().filter(line => line.starts_with("<path"))
-  path_at_each_pixel(paths, size).map(position => {
-    color = colors.find_where(color => attribute(paths[position], "fill") == color)
-    bands.Band(color else panic("not one of the colors"))
   })
 }
 
@@ -491,9 +459,9 @@ test "however colors repeat, the picture and the report match a slow model" with
 
     named = color_of_band.map(color => colors[color]).join(",")
     run = run_command("{shape} -m {min_area} -c {named}")
-    paths = run.stdout.lines().filter(line => line.starts_with("<path"))
+    paths = paths_in(run.stdout)
     expect color_at_each_pixel(run.stdout, size, colors) == color_at
-    expect path_at_each_pixel(paths, size) == blob_at
+    expect path_at_each_pixel(run.stdout, size) == blob_at
 
     lines = run.stderr.lines()
     color_count = Set.of(color_of_band).size

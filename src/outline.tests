@@ -1,10 +1,10 @@
 import random
 import ./bands
 import ./extent { Extent }
-import ./samples { Scatter, SmallSide, bands_of, sketch, winding_number }
+import ./read_back { distance_to_side, pixel_center, winding_number }
+import ./samples { Scatter, SmallSide, bands_of, sketch }
 import ./specks
 import ./tile { Repeat, Tile }
-import ./viewer { distance_to_side }
 
 fn corners(polygon: Polygon) -> Text { polygon.map(point => "{point.x},{point.y}").join(" ") }
 
@@ -63,8 +63,7 @@ test "each pixel's center is inside its own blob's outline, and no other" (scatt
   pattern = scatter.pattern()
   for number, polygons in outlines(pattern) {
     for pixel, owner in pattern.blob_at {
-      x = F64(pixel % scatter.width * 10 + 5)
-      y = F64(pixel / scatter.width * 10 + 5)
+      (x, y) = pixel_center(scatter.width, pixel)
       expect winding_number(polygons, x, y) == Int(owner == number)
     }
   }

@@ -1,7 +1,6 @@
 // Small patterns for tests, and a slow, plain model of blobs that shares no code with the program.
 import random
 import ./bands { Band }
-import ./edges { Point }
 import ./extent { Extent }
 import ./pattern { Pattern }
 import ./tile { Repeat, Tile }
@@ -92,19 +91,4 @@ pub fn merge_slowly(tile: Tile, take band_at: List<Band>, min_area: Int) -> List
       if patch == patch_at[into] { blob_at[pixel] = blob_at[into] }
     }
   }
-}
-
-// Returns how many times the polygons go clockwise around a point.
-pub fn winding_number(polygons: [List<Point>], x: F64, y: F64) -> Int {
-  var turns = 0
-  for polygon in polygons {
-    for i, a in polygon {
-      b = polygon[(i + 1) % polygon.size]
-      if (F64(a.y) < y) == (F64(b.y) < y) { continue }
-      crossing = F64(a.x) + (y - F64(a.y)) * F64(b.x - a.x) / F64(b.y - a.y)
-      if crossing > x { turns += (b.y - a.y).sign() }
-    }
-  }
-
-  turns
 }

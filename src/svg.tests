@@ -1,3 +1,4 @@
+import ./read_back { paths_in }
 import ./samples { Scatter, bands_of, sketch }
 import ./viewer { View }
 
@@ -16,7 +17,7 @@ test "a hole is part of its blob's path" {
 
 test "a blob that the tile's edge cuts is still one path" {
   picture = draw(sketch("101 000 101"), Palette.woodland())
-  expect picture.count("<path") == 2 and picture.count("M") == 5
+  expect paths_in(picture).size == 2 and picture.count("M") == 5
 }
 
 test "an oblong picture has its tile's width and height" {

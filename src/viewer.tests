@@ -2,7 +2,7 @@
 // It expects a tag on each line, and panics at one that it doesn't know.
 import ./edges { Point }
 import ./extent { Extent }
-import ./samples { winding_number }
+import ./read_back { attribute, distance_to_side, pixel_center, polygons_of, winding_number }
 
 // A fill, or a stroke that reaches this far to each side of the outline.
 type Brush = fill | stroke(F64)
@@ -12,25 +12,7 @@ type Coat { polygons: List<List<Point>>, color: Text, brush: Brush, is_crisp: Bo
 // The coats of paint, from the bottom up. Lengths are in the units of the viewBox.
 pub type View { coats: List<Coat>, screen_pixel: F64 }
 
-pub fn attribute(tag: Str, name: Str) -> Str? { (try tag.cut_text(" {name}=\"").1).cut('"').0 }
-
 fn number_in(text: Str?) -> F64 { text?.to_float() else panic("not a number") }
-
-// Reads the polygons of one `<path>` line.
-pub fn polygons_of(path: Str) -> List<List<Point>> {
-  data = path.cut_text(" d=\"M").1?.strip_suffix("z\"/>") else panic("not a path: {path}")
-  data.split_text("zM").map(polygon => {
-    numbers =
-      polygon.replace("l", " ").words().map(word => word.to_int() else panic("not a number"))
-    var points = List<Point>(), pen = Point { x: 0, y: 0 }
-    for step in numbers.chunks(2) {
-      pen = Point { x: pen.x + step[0], y: pen.y + step[1] }
-      points.push(pen)
-    }
-
-    points
-  })
-}
 
 // Shows a picture at `zoom` times its own size.
 pub fn View.new(picture: Str, zoom: F64) -> View { View.pasted_after("", picture, zoom) }
@@ -79,14 +61,6 @@ fn View.paint(edit self, tags: [Str], line: Int, inherited_width: F64, was_crisp
   next
 }
 
-pub fn distance_to_side(a: Point, b: Point, x: F64, y: F64) -> F64 {
-  (side_x, side_y) = (F64(b.x - a.x), F64(b.y - a.y))
-  (from_x, from_y) = (x - F64(a.x), y - F64(a.y))
-  along = (from_x * side_x + from_y * side_y) / (side_x * side_x + side_y * side_y)
-  nearest = along.clamp(0.0, 1.0)
-  (from_x - nearest * side_x).hypot(from_y - nearest * side_y)
-}
-
 fn Coat.covers(self, x: F64, y: F64) -> Bool {
   :stroke(reach) = @brush else return winding_number(@polygons, x, y) != 0
   for polygon in @polygons {
@@ -100,7 +74,7 @@ fn Coat.covers(self, x: F64, y: F64) -> Bool {
 
 // Returns the color that's on top at the center of one of the tile's pixels.
 pub fn View.color_of_pixel(self, width: Int, pixel: Int) -> Text? {
-  (x, y) = (F64(pixel % width * 10 + 5), F64(pixel / width * 10 + 5))
+  (x, y) = pixel_center(width, pixel)
   @coats.last_where(coat => coat.covers(x, y)).map(coat => coat.color)
 }
 

@@ -1,0 +1,84 @@
+// Reads a picture back for tests, from its text down to its pixels. It shares no code with the
+// program, and expects a tag on each line.
+import ./bands { Band }
+import ./edges { Point }
+import ./extent { Extent }
+
+pub fn attribute(tag: Str, name: Str) -> Str? { (try tag.cut_text(" {name}=\"").1).cut('"').0 }
+
+// Returns the `<path>` lines.
+pub fn paths_in(picture: Str) -> List<Str> {
+  picture.lines().filter(line => line.starts_with("<path"))
+}
+
+pub fn fill_of(path: Str) -> Str { attribute(path, "fill") else panic("no fill: {path}") }
+
+// Reads the polygons of one `<path>` line.
+pub fn polygons_of(path: Str) -> List<List<Point>> {
+  data = path.cut_text(" d=\"M").1?.strip_suffix("z\"/>") else panic("not a path: {path}")
+  data.split_text("zM").map(polygon => {
+    numbers =
+      polygon.replace("l", " ").words().map(word => word.to_int() else panic("not a number"))
+    var points = List<Point>(), pen = Point { x: 0, y: 0 }
+    for step in numbers.chunks(2) {
+      pen = Point { x: pen.x + step[0], y: pen.y + step[1] }
+      points.push(pen)
+    }
+
+    points
+  })
+}
+
+// Returns how many times the polygons go clockwise around a point.
+pub fn winding_number(polygons: [List<Point>], x: F64, y: F64) -> Int {
+  var turns = 0
+  for polygon in polygons {
+    for i, a in polygon {
+      b = polygon[(i + 1) % polygon.size]
+      if (F64(a.y) < y) == (F64(b.y) < y) { continue }
+      crossing = F64(a.x) + (y - F64(a.y)) * F64(b.x - a.x) / F64(b.y - a.y)
+      if crossing > x { turns += (b.y - a.y).sign() }
+    }
+  }
+
+  turns
+}
+
+pub fn distance_to_side(a: Point, b: Point, x: F64, y: F64) -> F64 {
+  (side_x, side_y) = (F64(b.x - a.x), F64(b.y - a.y))
+  (from_x, from_y) = (x - F64(a.x), y - F64(a.y))
+  along = (from_x * side_x + from_y * side_y) / (side_x * side_x + side_y * side_y)
+  nearest = along.clamp(0.0, 1.0)
+  (from_x - nearest * side_x).hypot(from_y - nearest * side_y)
+}
+
+// Returns where a pixel's center is in the viewBox of a tile that's `width` pixels wide.
+pub fn pixel_center(width: Int, pixel: Int) -> (F64, F64) {
+  (F64(pixel % width * 10 + 5), F64(pixel / width * 10 + 5))
+}
+
+// Returns the position of the one path that covers each pixel's center.
+pub fn path_at_each_pixel(picture: Str, size: Extent) -> List<Int> {
+  var path_at = List.filled(size.area(), -1)
+  for position, path in paths_in(picture) {
+    polygons = polygons_of(path)
+    for pixel in 0..path_at.size {
+      (x, y) = pixel_center(size.width, pixel)
+      if winding_number(polygons, x, y) != 0 {
+        expect path_at[pixel] == -1
+        path_at[pixel] = position
+      }
+    }
+  }
+
+  expect not path_at.has(-1)
+  path_at
+}
+
+// Returns each pixel's color, as its position in `colors`.
+pub fn color_at_each_pixel(picture: Str, size: Extent, colors: [Str]) -> List<Band> {
+  paths = paths_in(picture)
+  path_at_each_pixel(picture, size).map(position => {
+    Band(colors.find(fill_of(paths[position])) else panic("not one of the colors"))
+  })
+}
