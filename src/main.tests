@@ -1,6 +1,9 @@
 // These tests run the real main on a simulated machine.
 import server/scenarios { CommandResult, check_all_or_nothing, read_file, run_command }
-import ./read_back { attribute, color_at_each_pixel, fill_of, path_at_each_pixel, paths_in }
+import ./read_back {
+  areas_in, attribute, color_at_each_pixel, expect_true_report, fill_of, path_at_each_pixel,
+  paths_in,
+}
 import ./samples { flood_fill, merge_slowly }
 import ./viewer { View }
 
@@ -133,29 +136,18 @@ test "whatever fails, the file is the old picture or the new one" with scenarios
 test "the picture keeps the rules when it's read back, and the report is true" with scenarios {
   (size, scale) = each((Extent.square(30), "30"), (Extent { width: 33, height: 13 }, "40x20"))
   colors = ["#111111", "#222222", "#333333", "#444444"]
-  (seed, min_area, weights) = (each(1, 2, 3), each(0, 6, 70), each("1,1,1,1", "9,1,4,0.5"))
-  repeat = each(Repeat.all)
+  (seed, min_area, repeat) = (each(1, 2, 3), each(0, 6, 70), each(Repeat.all))
+  (written, weights) = each(("1,1,1,1", [1, 1, 1, 1]), ("9,1,4,0.5", [18, 2, 8, 1]))
   with_tool(() => {
     shape = "--size {size} --scale {scale} --repeat {repeat}"
-    run = run_command("{shape} --seed {seed} -m {min_area} -w {weights} -c 111,222,333,444")
-    paths = paths_in(run.stdout)
-    path_at = path_at_each_pixel(run.stdout, size)
-    band_at = color_at_each_pixel(run.stdout, size, colors)
+    run = run_command("{shape} --seed {seed} -m {min_area} -w {written} -c 111,222,333,444")
+    color_at = color_at_each_pixel(run.stdout, size, colors)
 
     // So each path is one whole patch of its color, and touches no other path of that color.
-    expect path_at == flood_fill(Tile { size, repeat }, band_at)
+    expect path_at_each_pixel(run.stdout, size) == flood_fill(Tile { size, repeat }, color_at)
 
-    areas = List.filled_by(paths.size, position => path_at.count(each => each == position))
-    expect areas.all(area => area >= min_area)
-
-    lines = run.stderr.lines()
-    for band, color in colors {
-      share = F64(band_at.count(each => each == band)) * 100.0 / F64(size.area())
-      expect lines[band + 1].words().list()[..2].join(" ") == "{color} {share.to_fixed(1)}%"
-    }
-
-    expect lines[5].starts_with("{paths.size} blob")
-    expect lines[5].contains("the smallest of {areas.min() else 0} pixel")
+    expect areas_in(run.stdout, size).all(area => area >= min_area)
+    expect_true_report(run.stderr, run.stdout, size, colors, weights)
   })
 }
 
@@ -459,23 +451,11 @@ test "however colors repeat, the picture and the report match a slow model" with
 
     named = color_of_band.map(color => colors[color]).join(",")
     run = run_command("{shape} -m {min_area} -c {named}")
-    paths = paths_in(run.stdout)
     expect color_at_each_pixel(run.stdout, size, colors) == color_at
     expect path_at_each_pixel(run.stdout, size) == blob_at
 
-    lines = run.stderr.lines()
-    color_count = Set.of(color_of_band).size
-    expect lines.size == color_count + 2
-    for color in 0..color_count {
-      share = F64(color_at.count(each => each == color)) * 100.0 / F64(size.area())
-      weight = [0, 1, 2, 3].filter(band => color_of_band[band] == color).sum(band => weights[band])
-      wanted = F64(weight) * 100.0 / F64(weights.sum())
-      expect lines[color + 1].words().list().join(" ")
-        == "{colors[color]} {share.to_fixed(1)}% {wanted.to_fixed(1)}%"
-    }
-
-    smallest = blob_at.map(blob => blob_at.count(each => each == blob)).min() else 0
-    expect lines[color_count + 1].starts_with("{paths.size} blob")
-    expect lines[color_count + 1].contains("the smallest of {smallest} pixel")
+    var sums = List.filled(Set.of(color_of_band).size, 0)
+    for band, color in color_of_band { sums[color] += weights[band] }
+    expect_true_report(run.stderr, run.stdout, size, colors[..sums.size], sums)
   })
 }

@@ -82,3 +82,36 @@ pub fn color_at_each_pixel(picture: Str, size: Extent, colors: [Str]) -> List<Ba
     Band(colors.find(fill_of(paths[position])) else panic("not one of the colors"))
   })
 }
+
+// Returns the number of pixels in each path.
+pub fn areas_in(picture: Str, size: Extent) -> List<Int> {
+  path_at = path_at_each_pixel(picture, size)
+  List.filled_by(paths_in(picture).size, position => path_at.count(each => each == position))
+}
+
+pub fn as_percent(tenths: Int) -> Text { "{tenths / 10}.{tenths % 10}%" }
+
+// Rounds to the nearest tenth, and an exact half up.
+fn percent_of(part: Int, whole: Int) -> Text {
+  (tenths, rest) = (1000 * part / whole, 1000 * part % whole)
+  as_percent(tenths + Int(2 * rest >= whole))
+}
+
+// The report has a line for each of `colors`, which are all different, with the share that it has
+// in the picture and the one that its weight asks for. Its last line is true of the paths.
+pub fn expect_true_report(report: Str, picture: Str, size: Extent, colors: [Str], weights: [Int]) {
+  lines = report.lines()
+  expect lines.size == colors.size + 2
+
+  color_at = color_at_each_pixel(picture, size, colors)
+  for position, color in colors {
+    share = percent_of(color_at.count(each => each == position), size.area())
+    wanted = percent_of(weights[position], weights.sum())
+    expect lines[position + 1].words().list().join(" ") == "{color} {share} {wanted}"
+  }
+
+  areas = areas_in(picture, size)
+  smallest = areas.min() else panic("no paths")
+  expect lines[colors.size + 1].starts_with("{areas.size} blob")
+  expect lines[colors.size + 1].contains("the smallest of {smallest} pixel")
+}

@@ -1,3 +1,4 @@
+import ./read_back { as_percent }
 import ./samples { sketch }
 
 test "the report gives each color's share beside the one that was wanted" {
@@ -39,8 +40,6 @@ test "a color's weights are added up before they're rounded" {
 
 // A count of tenths of a percent, which has a half just above it.
 type Tenths = Int where 0 <= it <= 999
-
-fn as_percent(tenths: Int) -> Text { "{tenths / 10}.{tenths % 10}%" }
 
 fn first_color_line(rows: Str, colors: Str, weights: Str) -> List<Text> {
   palette = Palette.read(colors) else panic("not a palette")
