@@ -1,8 +1,7 @@
 // These tests run the real main on a simulated machine.
 import server/scenarios { CommandResult, check_all_or_nothing, read_file, run_command }
 import ./read_back {
-  areas_in, attribute, color_at_each_pixel, expect_true_report, fill_of, path_at_each_pixel,
-  paths_in,
+  areas_in, color_at_each_pixel, expect_true_report, fill_of, path_at_each_pixel, paths_in,
 }
 import ./samples { flood_fill, merge_slowly }
 import ./viewer { View }
@@ -200,40 +199,63 @@ test "with no minimum, no pixel's color depends on which edges touch" with scena
   })
 }
 
-// Returns the color and the data of each path.
-fn outlines_in(picture: Str) -> Text {
-  paths_in(picture).map(path => "{fill_of(path)} {attribute(path, "d") else ""}").join("\n")
+// Spells out a whole file from its summary. That has the tile's size and the id on its first line,
+// and then a line with each path's color and data.
+fn svg_file(summary: Str) -> Text {
+  lines = summary.lines()
+  [width, "by", height, id] = lines[0].words().list() else panic("not a heading: {lines[0]}")
+  tags = lines[1..].map(line => {
+    (color, some(data)) = line.cut(' ') else panic("no data: {line}")
+    "<path fill=\"{color}\" stroke=\"{color}\" vector-effect=\"non-scaling-stroke\" d=\"{data}\"/>"
+  })
+
+  """
+    <svg xmlns="http://www.w3.org/2000/svg" xmlns:xlink="http://www.w3.org/1999/xlink" width="{width}" height="{height}" viewBox="0 0 {width}0 {height}0" stroke-linejoin="round" stroke-width="0">
+    <use xlink:href="#{id}" stroke-width="1" shape-rendering="crispEdges"/>
+    <g id="{id}">
+    {tags.join("\n")}
+    </g>
+    </svg>
+
+    """
 }
 
 test "blobs are found and merged by the edges that touch" with scenarios {
   with_tool(() => {
-    expect outlines_in(run_command("--size 5x5 --scale 5 --repeat both --seed 7 -m 3").stdout)
-      == """
-        #5e4631 M0 0l14 0 0 5 1 4 1 6 0 10 -1 6 -1 4 0 15 -14 0zM50 5l0 20 -5 -5 -5 0 0 -5z
-        #23241f M14 0l36 0 0 5 -10 10 0 5 -5 0 -4 5 -1 10 0 10 5 4 10 1 -31 0 0 -15 1 -4 1 -6 0 -10 -1 -6 -1 -4z
-        #ab9e73 M35 20l10 0 5 5 0 5 -5 0 -10 10 -5 0 0 -5 1 -10z
-        #55683c M45 30l5 0 0 20 -5 0 -10 -1 -5 -4 0 -5 5 0z
-        """
+    both = run_command("--size 5x5 --scale 5 --repeat both --seed 7 -m 3").stdout
+    expect both == svg_file("""
+      5 by 5 blobs-2891e97c
+      #5e4631 M0 0l14 0 0 5 1 4 1 6 0 10 -1 6 -1 4 0 15 -14 0zM50 5l0 20 -5 -5 -5 0 0 -5z
+      #23241f M14 0l36 0 0 5 -10 10 0 5 -5 0 -4 5 -1 10 0 10 5 4 10 1 -31 0 0 -15 1 -4 1 -6 0 -10 -1 -6 -1 -4z
+      #ab9e73 M35 20l10 0 5 5 0 5 -5 0 -10 10 -5 0 0 -5 1 -10z
+      #55683c M45 30l5 0 0 20 -5 0 -10 -1 -5 -4 0 -5 5 0z
+      """)
 
-    expect outlines_in(run_command("--size 5 --repeat across --seed 7 -m 3").stdout) == """
+    across = run_command("--size 5 --repeat across --seed 7 -m 3").stdout
+    expect across == svg_file("""
+      5 by 5 blobs-f82876d9
       #ab9e73 M0 0l20 0 0 5 -5 5 -3 5 -3 10 -4 5 -5 0zM40 0l10 0 0 30 -5 0 -10 10 -5 0 0 -5 1 -10 4 -3 10 -4 1 -3 -1 -5 -5 -5z
       #23241f M20 0l20 0 0 5 5 5 1 5 -1 3 -10 4 -4 3 -1 10 0 15 -30 0 0 -20 5 0 4 -5 3 -10 3 -5 5 -5z
       #55683c M45 30l5 0 0 20 -20 0 0 -10 5 0z
-      """
+      """)
 
-    expect outlines_in(run_command("--size 5 --repeat down --seed 7 -m 3").stdout) == """
+    down = run_command("--size 5 --repeat down --seed 7 -m 3").stdout
+    expect down == svg_file("""
+      5 by 5 blobs-8efe41c5
       #5e4631 M0 0l14 0 0 5 1 4 1 6 0 10 -1 6 -1 4 0 15 -14 0z
       #23241f M14 0l36 0 0 20 -5 0 -10 1 -4 4 -1 10 0 10 5 4 10 1 -31 0 0 -15 1 -4 1 -6 0 -10 -1 -6 -1 -4z
       #ab9e73 M35 21l10 -1 5 0 0 10 -5 0 -10 10 -5 0 0 -5 1 -10z
       #55683c M45 30l5 0 0 20 -5 0 -10 -1 -5 -4 0 -5 5 0z
-      """
+      """)
 
-    expect outlines_in(run_command("--size 5 --repeat none --seed 7 -m 3").stdout) == """
+    neither = run_command("--size 5 --repeat none --seed 7 -m 3").stdout
+    expect neither == svg_file("""
+      5 by 5 blobs-fdc33c53
       #ab9e73 M0 0l20 0 0 5 -5 5 -3 5 -3 10 -4 5 -5 0z
       #23241f M20 0l30 0 0 20 -5 0 -10 1 -4 4 -1 10 0 15 -30 0 0 -20 5 0 4 -5 3 -10 3 -5 5 -5z
       #ab9e73 M35 21l10 -1 5 0 0 10 -5 0 -10 10 -5 0 0 -5 1 -10z
       #55683c M45 30l5 0 0 20 -20 0 0 -10 5 0z
-      """
+      """)
   })
 }
 
@@ -260,11 +282,20 @@ test "smoothing across a join moves no pixel to another blob" with scenarios {
 }
 
 test "a pixel size changes the picture's width and height, and nothing else" with scenarios {
+  (shape, pixel_size, in_pixels, in_units) = each(
+    ("--size 30x20", "0.25cm", `width="30" height="20"`, `width="7.5cm" height="5cm"`),
+    (
+      "--size 5 --repeat none --seed 7 -m 3",
+      "2cm",
+      `width="5" height="5"`,
+      `width="10cm" height="10cm"`,
+    ),
+  )
   with_tool(() => {
-    plain = run_command("--size 30x20")
-    stdout = plain.stdout.replace(`width="30" height="20"`, `width="7.5cm" height="5cm"`)
-    expect run_command("--size 30x20 --pixel-size 0.25cm") == CommandResult { ..plain, stdout }
-    expect stdout != plain.stdout
+    plain = run_command(shape)
+    stdout = plain.stdout.replace(in_pixels, in_units)
+    expect plain.exit_code == 0 and stdout != plain.stdout
+    expect run_command("{shape} --pixel-size {pixel_size}") == CommandResult { ..plain, stdout }
   })
 }
 
@@ -283,57 +314,26 @@ test "a strip that's smaller than its scale and its minimum is one blob" with sc
   })
 }
 
-test "the paths and their link are named by the paths' CRC-32" with scenarios {
+test "other colors give another id, which is the paths' CRC-32" with scenarios {
   with_tool(() => {
-    run = run_command("--size 5 --repeat none --seed 7 -m 3 -c 101010,181818,202020,141414")
-    expect run.exit_code == 0 and run.stdout == """
-      <svg xmlns="http://www.w3.org/2000/svg" xmlns:xlink="http://www.w3.org/1999/xlink" width="5" height="5" viewBox="0 0 50 50" stroke-linejoin="round" stroke-width="0">
-      <use xlink:href="#blobs-437ffaa3" stroke-width="1" shape-rendering="crispEdges"/>
-      <g id="blobs-437ffaa3">
-      <path fill="#141414" stroke="#141414" vector-effect="non-scaling-stroke" d="M0 0l20 0 0 5 -5 5 -3 5 -3 10 -4 5 -5 0z"/>
-      <path fill="#101010" stroke="#101010" vector-effect="non-scaling-stroke" d="M20 0l30 0 0 20 -5 0 -10 1 -4 4 -1 10 0 15 -30 0 0 -20 5 0 4 -5 3 -10 3 -5 5 -5z"/>
-      <path fill="#141414" stroke="#141414" vector-effect="non-scaling-stroke" d="M35 21l10 -1 5 0 0 10 -5 0 -10 10 -5 0 0 -5 1 -10z"/>
-      <path fill="#202020" stroke="#202020" vector-effect="non-scaling-stroke" d="M45 30l5 0 0 20 -20 0 0 -10 5 0z"/>
-      </g>
-      </svg>
-
-      """
-  })
-}
-
-test "other colors give another id, and a pixel size doesn't" with scenarios {
-  with_tool(() => {
-    run = run_command("--size 5 --repeat none --seed 7 -m 3 --pixel-size 2cm")
-    expect run.exit_code == 0 and run.stdout == """
-      <svg xmlns="http://www.w3.org/2000/svg" xmlns:xlink="http://www.w3.org/1999/xlink" width="10cm" height="10cm" viewBox="0 0 50 50" stroke-linejoin="round" stroke-width="0">
-      <use xlink:href="#blobs-fdc33c53" stroke-width="1" shape-rendering="crispEdges"/>
-      <g id="blobs-fdc33c53">
-      <path fill="#ab9e73" stroke="#ab9e73" vector-effect="non-scaling-stroke" d="M0 0l20 0 0 5 -5 5 -3 5 -3 10 -4 5 -5 0z"/>
-      <path fill="#23241f" stroke="#23241f" vector-effect="non-scaling-stroke" d="M20 0l30 0 0 20 -5 0 -10 1 -4 4 -1 10 0 15 -30 0 0 -20 5 0 4 -5 3 -10 3 -5 5 -5z"/>
-      <path fill="#ab9e73" stroke="#ab9e73" vector-effect="non-scaling-stroke" d="M35 21l10 -1 5 0 0 10 -5 0 -10 10 -5 0 0 -5 1 -10z"/>
-      <path fill="#55683c" stroke="#55683c" vector-effect="non-scaling-stroke" d="M45 30l5 0 0 20 -20 0 0 -10 5 0z"/>
-      </g>
-      </svg>
-
-      """
-
-    plain = run_command("--size 5 --repeat none --seed 7 -m 3").stdout
-    expect plain.lines()[1..] == run.stdout.lines()[1..]
+    shape = "--size 5 --repeat none --seed 7 -m 3"
+    repainted = run_command(shape).stdout
+      .replace("#23241f", "#101010")
+      .replace("#55683c", "#202020")
+      .replace("#ab9e73", "#141414")
+    run = run_command("{shape} -c 101010,181818,202020,141414")
+    expect run.exit_code == 0 and run.stdout == repainted.replace("fdc33c53", "437ffaa3")
   })
 }
 
 test "an id keeps its leading zero" with scenarios {
   with_tool(() => {
     run = run_command("--size 4x3 --repeat none --seed 29 -m 3")
-    expect run.exit_code == 0 and run.stdout == """
-      <svg xmlns="http://www.w3.org/2000/svg" xmlns:xlink="http://www.w3.org/1999/xlink" width="4" height="3" viewBox="0 0 40 30" stroke-linejoin="round" stroke-width="0">
-      <use xlink:href="#blobs-07699d34" stroke-width="1" shape-rendering="crispEdges"/>
-      <g id="blobs-07699d34">
-      <path fill="#5e4631" stroke="#5e4631" vector-effect="non-scaling-stroke" d="M0 0l40 0 0 30 -40 0z"/>
-      </g>
-      </svg>
-
-      """
+    expect run.exit_code == 0
+    expect run.stdout == svg_file("""
+      4 by 3 blobs-07699d34
+      #5e4631 M0 0l40 0 0 30 -40 0z
+      """)
   })
 }
 
@@ -356,7 +356,8 @@ test "bands of one color that touch are one blob" with scenarios {
     shape = "--size 12x2 --scale 120 --repeat none --seed 1"
     run = run_command("{shape} -c white,gray,white,black -w 1,1,1,1 -m 0")
     expect run.exit_code == 0 and run.stderr.contains("50.0%")
-    expect outlines_in(run.stdout) == """
+    expect run.stdout == svg_file("""
+      12 by 2 blobs-bd8e09d5
       #ffffff M0 0l20 0 0 5 -10 10 0 5 -10 0z
       #808080 M20 0l10 0 0 5 5 5 5 0 0 10 -30 0 0 -5 10 -10z
       #ffffff M30 0l10 0 0 10 -5 0 -5 -5z
@@ -367,8 +368,7 @@ test "bands of one color that touch are one blob" with scenarios {
       #ffffff M40 10l10 0 0 10 -10 0z
       #808080 M50 10l10 0 0 10 -10 0z
       #ffffff M115 10l5 0 0 10 -10 0 0 -5z
-      """
-    expect run.stdout.contains(`<g id="blobs-bd8e09d5">`)
+      """)
   })
 }
 
@@ -377,15 +377,15 @@ test "a patch is measured whole, though it spans two bands of its color" with sc
     shape = "--size 12x3 --scale 60 --repeat none --seed 7"
     run = run_command("{shape} -c red,tan,blue,#F00 -w 1,1,1,1 -m 3")
     expect run.exit_code == 0 and run.stderr.contains("50.0%")
-    expect outlines_in(run.stdout) == """
+    expect run.stdout == svg_file("""
+      12 by 3 blobs-ef677f29
       #ff0000 M0 0l10 0 0 5 5 5 4 5 1 10 0 5 -20 0z
       #0000ff M10 0l30 0 0 30 -20 0 0 -5 -1 -10 -4 -5 -5 -5z
       #ff0000 M40 0l30 0 0 30 -30 0z
       #0000ff M70 0l10 0 0 30 -10 0z
       #d2b48c M80 0l30 0 0 5 -1 10 -4 5 -5 5 0 5 -20 0z
       #ff0000 M110 0l10 0 0 30 -20 0 0 -5 5 -5 4 -5 1 -10z
-      """
-    expect run.stdout.contains(`<g id="blobs-ef677f29">`)
+      """)
   })
 }
 
@@ -394,13 +394,13 @@ test "two colors can take turns" with scenarios {
     shape = "--size 8x1 --scale 100 --repeat none --seed 5"
     run = run_command("{shape} -c black,tan,black,tan -w 1,1,1,1 -m 0")
     expect run.exit_code == 0 and run.stderr.contains("50.0%")
-    expect outlines_in(run.stdout) == """
+    expect run.stdout == svg_file("""
+      8 by 1 blobs-98cece1b
       #000000 M0 0l20 0 0 10 -20 0z
       #d2b48c M20 0l20 0 0 10 -20 0z
       #000000 M40 0l20 0 0 10 -20 0z
       #d2b48c M60 0l20 0 0 10 -20 0z
-      """
-    expect run.stdout.contains(`<g id="blobs-98cece1b">`)
+      """)
   })
 }
 
@@ -409,12 +409,13 @@ test "a color that's named again with no weight changes no blob" with scenarios 
     shape = "--size 5 --repeat both --seed 1"
     run = run_command("{shape} -c tan,black,olive,tan -w 1,1,1,0 -m 3")
     expect run.exit_code == 0 and run.stderr.contains("33.3%")
-    expect outlines_in(run.stdout) == """
+    expect run.stdout == svg_file("""
+      5 by 5 blobs-85362d35
       #000000 M0 0l23 0 -1 5 -1 10 0 10 4 5 10 0 5 5 0 10 5 4 5 -1 0 2 -19 0 -2 -5 -4 -1 -1 1 -1 5 -23 0 0 -2 5 -1 4 -2 1 -10 0 -10 -5 -5 -5 0zM31 0l19 0 0 15 -5 -4 -10 -3 -2 -3z
       #808000 M23 0l8 0 2 5 2 3 10 3 5 4 0 5 -5 0 -10 1 -5 4 0 5 -5 0 -4 -5 0 -10 1 -10zM25 44l4 1 2 5 -8 0 1 -5z
       #d2b48c M45 20l5 0 0 15 -5 5 -5 0 0 -5 -5 -5 -5 0 0 -5 5 -4zM0 20l5 0 5 5 0 5 -5 0 -5 5z
       #808000 M50 35l0 13 -5 1 -5 -4 0 -5 5 0zM5 30l5 0 0 5 -1 10 -4 2 -5 1 0 -13z
-      """
+      """)
   })
 }
 
@@ -423,10 +424,10 @@ test "one color named four times is one blob" with scenarios {
     shape = "--size 6x4 --repeat across --seed 1"
     run = run_command("{shape} -c olive,808000,olive,olive -w 0,0,1,0 -m 5")
     expect run.exit_code == 0 and run.stderr.contains("100.0%")
-    expect outlines_in(run.stdout) == """
+    expect run.stdout == svg_file("""
+      6 by 4 blobs-7e01769b
       #808000 M0 0l60 0 0 40 -60 0z
-      """
-    expect run.stdout.contains(`<g id="blobs-7e01769b">`)
+      """)
   })
 }
 
