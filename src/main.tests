@@ -65,6 +65,24 @@ test "spelling out the defaults changes nothing" with scenarios {
   })
 }
 
+test "options may have signs, leading zeros, fractions and the highest seed" with scenarios {
+  with_tool(() => {
+    run = run_command(
+      "--size +04x003 --repeat none --seed 18446744073709551615 -m 0 -w 0.4,0.3,0.2,0.1"
+    )
+    expect run.exit_code == 0 and run.stderr.contains("6 blobs, the smallest of 1 pixel")
+    expect run.stdout == svg_file("""
+      4 by 3 blobs-7cfa1aba
+      #55683c M0 0l10 0 0 5 5 5 5 0 0 10 -20 0z
+      #ab9e73 M10 0l10 0 0 10 -5 0 -5 -5z
+      #5e4631 M20 0l20 0 0 10 -20 0z
+      #23241f M20 10l20 0 0 20 -10 0 0 -5 -5 -5 -5 0z
+      #23241f M0 20l20 0 0 10 -20 0z
+      #5e4631 M20 20l5 0 5 5 0 5 -10 0z
+      """)
+  })
+}
+
 test "a bad option is refused by name, and nothing is saved" with scenarios {
   (name, value) = each(
     ("--size", "0"),
@@ -82,6 +100,7 @@ test "a bad option is refused by name, and nothing is saved" with scenarios {
     ("--colors", "tan,black,tan,#00000080"),
     ("--colors", "tan,black,tan,#d2b48c80"),
     ("--weights", "0,0,0,0"),
+    ("--weights", "1,1,1,1e309"),
   )
   with_tool(() => {
     refusal = run_command("{name} {value} -o old.svg")

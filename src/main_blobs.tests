@@ -134,3 +134,67 @@ test "smoothing across a join moves no pixel to another blob" with scenarios {
       == rows.replace(" ", "").bytes.map(digit => Int(digit - '0'))
   })
 }
+
+test "a tile that repeats both ways is smoothed across both joins" with scenarios {
+  with_tool(() => {
+    run = run_command("--size 12x10 --scale 60 --seed 41 -m 14")
+    expect run.exit_code == 0 and run.stderr.contains("3 blobs, the smallest of 14 pixels")
+    expect run.stdout == svg_file("""
+      12 by 10 blobs-bd06944e
+      #55683c M1 0l63 0 -1 5 2 3 1 7 -1 5 -15 15 0 5 -20 0 0 -5 -1 -10 -4 -3 -10 -4 -13 -13zM45 50l5 0 0 5 1 10 4 1 7 -1 3 -2 10 1 10 0 1 1 -1 5 -8 5 -2 4 -10 5 -1 1 0 15 -63 0 -1 -5 0 -15 5 0 15 15 5 1 1 -1 3 -10 4 -20 2 -4 5 -6z
+      #ab9e73 M0 0l1 0 1 5 13 13 10 4 4 3 1 10 0 5 -5 0 -5 5 -5 6 -3 4 -4 10 -3 5 -5 5zM64 0l56 0 0 100 -56 0 0 -15 1 -1 10 -5 2 -4 8 -5 1 -5 -1 -1 -10 0 -10 -1 -3 2 -7 1 -4 -1 -1 -10 0 -20 15 -15 1 -5 -1 -7 -2 -3zM0 95l1 5 -1 0z
+      #23241f M25 40l25 0 0 10 -5 0 -5 5 -5 6 -2 4 -4 20 -3 10 -1 1 -5 -1 -15 -15 -5 0 0 -5 5 -5 3 -5 4 -10 3 -4 5 -6z
+      """)
+  })
+}
+
+test "stripes that repeat across meet at the left and right edges" with scenarios {
+  with_tool(() => {
+    run = run_command("--size 10x6 --scale 200x12 --repeat across --seed 4 -m 8")
+    expect run.exit_code == 0 and run.stderr.contains("4 blobs, the smallest of 8 pixels")
+    expect run.stdout == svg_file("""
+      10 by 6 blobs-abab0b49
+      #23241f M0 0l100 0 0 20 -30 0 0 -5 -5 -4 -10 0 -10 -1 -20 0 -10 1 -10 0 -5 4z
+      #55683c M25 10l20 0 10 1 10 0 5 4 0 5 -15 0 -10 2 -1 3 2 10 -1 1 -10 1 -10 0 -10 -1 -3 -1 -3 -10 -4 -5 -5 0 0 -5 5 -4 10 0z
+      #ab9e73 M0 20l5 0 4 5 3 10 3 1 10 1 10 0 10 -1 1 -1 -2 -10 1 -3 10 -2 45 0 0 31 -15 0 -5 4 0 5 -20 0 0 -5 -5 -4 -10 0 -10 -1 -30 0 -5 1z
+      #5e4631 M85 51l15 0 0 9 -20 0 0 -5zM5 50l30 0 10 1 10 0 5 4 0 5 -60 0 0 -9z
+      """)
+  })
+}
+
+test "a tile that repeats down meets at the top and bottom edges" with scenarios {
+  with_tool(() => {
+    run = run_command("--size 6x8 --scale 24 --repeat down --seed 1 -m 7 -c white,gray,white,black")
+    expect run.exit_code == 0 and run.stderr.contains("3 blobs, the smallest of 7 pixels")
+    expect run.stdout == svg_file("""
+      6 by 8 blobs-d132adc4
+      #ffffff M0 0l55 0 -4 5 -3 10 -3 1 -3 -1 -3 -10 -4 -1 -3 1 -2 10 0 15 -5 0 -4 5 0 10 1 10 2 10 1 1 4 -1 3 -10 3 -4 10 -1 15 0 0 30 -60 0z
+      #808080 M55 0l5 0 0 50 -10 0 0 -5 -15 -15 -5 0 0 -15 2 -10 3 -1 4 1 3 10 3 1 3 -1 3 -10z
+      #000000 M25 30l10 0 15 15 0 5 -5 0 -10 1 -3 4 -3 10 -4 1 -1 -1 -2 -10 -1 -10 0 -10z
+      """)
+  })
+}
+
+test "a blob with only holes is drawn around the whole tile" with scenarios {
+  with_tool(() => {
+    run = run_command("--size 8x6 --scale 40 --seed 3 -m 4 -w 5,0,0,1")
+    expect run.exit_code == 0 and run.stderr.contains("2 blobs, the smallest of 5 pixels")
+    expect run.stdout == svg_file("""
+      8 by 6 blobs-74dabb01
+      #23241f M0 0l80 0 0 60 -80 0zM35 13l-5 2 -5 5 -2 5 2 4 10 2 5 4 5 2 4 -2 0 -10 -4 -5 -5 -5z
+      #ab9e73 M35 13l5 2 5 5 4 5 0 10 -4 2 -5 -2 -5 -4 -10 -2 -2 -4 2 -5 5 -5z
+      """)
+  })
+}
+
+test "a strip can be one pixel tall" with scenarios {
+  with_tool(() => {
+    run = run_command("--size 9x1 --scale 40 --seed 2 -m 2")
+    expect run.exit_code == 0 and run.stderr.contains("2 blobs, the smallest of 2 pixels")
+    expect run.stdout == svg_file("""
+      9 by 1 blobs-16fed20b
+      #5e4631 M0 0l60 0 0 10 -60 0zM80 0l10 0 0 10 -10 0z
+      #23241f M60 0l20 0 0 10 -20 0z
+      """)
+  })
+}
