@@ -2,6 +2,16 @@
 # Runs the built program, $PROGRAM, in an empty folder.
 set -eu
 
+# check_blobs PICTURE MIN_AREA
+# The report counts a blob for each of the picture's paths, and none under the minimum. This leaves
+# the count in $blobs.
+check_blobs() {
+  tail -n 1 report | tr -d , > last_line
+  read -r blobs _ _ _ _ smallest _ < last_line
+  test "$(grep -c '<path' "$1")" = "$blobs"
+  test "$smallest" -ge "$2"
+}
+
 "$PROGRAM" --help | grep -q usage
 
 # The noise is computed on several cores, which mustn't change the file.
@@ -17,18 +27,12 @@ grep -q '^54 blobs, the smallest of 17 pixels$' report
 
 # A large tile. The second color's tiny weight breaks it into thousands of specks, which all merge.
 "$PROGRAM" --size 4096 --weights 1,0.002,1,2 --min-area 5000 -o large.svg 2> report
-tail -n 1 report | tr -d , > last_line
-read -r blobs _ _ _ _ smallest _ < last_line
-test "$smallest" -ge 5000
-test "$(grep -c '<path' large.svg)" = "$blobs"
+check_blobs large.svg 5000
 
 # A snow suit. Its white runs on around thousands of gray blobs, and has one line in the report.
 "$PROGRAM" --size 2048 --scale 128 -c white,gray,fff,white -w 3,2,2,1 -o snow.svg 2> report
 test "$(sed -n 's/^\(#[^ ]*\) .* /\1 /p' report | tr '\n' ' ')" = "#ffffff 75.0% #808080 25.0% "
-tail -n 1 report | tr -d , > last_line
-read -r blobs _ _ _ _ smallest _ < last_line
-test "$smallest" -ge 17
-test "$(grep -c '<path' snow.svg)" = "$blobs"
+check_blobs snow.svg 17
 
 # A file that some viewers refuse is still written, with a warning just before the report.
 "$PROGRAM" --size 2100 --scale 24 -c white,gray,white,white -o big.svg 2> report
@@ -59,10 +63,7 @@ test "$(cksum < oblong.svg)" = "1970727517 426487"
 # short edges are cut.
 for shape in "65535x64 --scale 1024x64 --repeat down" "64x65535 --scale 64x1024 --repeat across"; do
   "$PROGRAM" --size $shape -o long.svg 2> report
-  tail -n 1 report | tr -d , > last_line
-  read -r blobs _ _ _ _ smallest _ < last_line
+  check_blobs long.svg 66
   test "$blobs" -ge 3250
   test "$blobs" -le 3750
-  test "$smallest" -ge 66
-  test "$(grep -c '<path' long.svg)" = "$blobs"
 done
