@@ -1,7 +1,7 @@
 // Which blobs touch which, kept up to date as they merge, without going back to the pixels.
 import idmap { Id, IdMap, ManyToMany }
-import ./bands { Band }
 import ./merge_rules
+import ./palette { Paint }
 import ./pattern { BlobNumber, Pattern }
 import ./regions {
   area_of, joined, joining_adds_areas, joining_passes_on_borders, pixels_make_blobs_touch, touch,
@@ -9,7 +9,7 @@ import ./regions {
 
 pub data Node {
   number: BlobNumber,
-  band: Band,
+  paint: Paint,
   area: Size,
   parts: List<BlobNumber>,  // The pattern's blobs that have become this one.
 }
@@ -47,7 +47,7 @@ pub type BlobGraph {
       node = @nodes.at(id)
       node.number < @ids.size
         and @ids[node.number] == id
-        and node.band == @pattern.blobs[node.number].band
+        and node.paint == @pattern.blobs[node.number].paint
     }
   }
   // A node's area is the number of its pixels.
@@ -94,12 +94,12 @@ pub fn BlobGraph.new(pattern: Pattern) -> BlobGraph {
         node.number < number
           and ids[node.number] == id
           and node.parts == [node.number]
-          and node.band == pattern.blobs[node.number].band
+          and node.paint == pattern.blobs[node.number].paint
           and node.area == pattern.blobs[node.number].area
       }
     }
 
-    ids.push(nodes.add(Node { number, band: blob.band, area: blob.area, parts: [number] }))
+    ids.push(nodes.add(Node { number, paint: blob.paint, area: blob.area, parts: [number] }))
   }
 
   var borders = Borders.new()
@@ -210,7 +210,7 @@ fn BlobGraph.absorb(edit self, keeper: Id<Node>, gone: Id<Node>) {
     if @nodes.has(id) {
       gained = if id == keeper { (old self).nodes.at(gone).area } else { 0 }
       @nodes.at(id).number == (old self).nodes.at(id).number
-        and @nodes.at(id).band == (old self).nodes.at(id).band
+        and @nodes.at(id).paint == (old self).nodes.at(id).paint
         and @nodes.at(id).area == (old self).nodes.at(id).area + gained
     }
   }
@@ -285,7 +285,7 @@ fn BlobGraph.absorb(edit self, keeper: Id<Node>, gone: Id<Node>) {
 pub spec fn BlobGraph.touching_blobs_differ(self) -> Bool {
   every a: Id<Node> {
     every b: Id<Node> {
-      if @borders.has(a, b) { @nodes.at(a).band != @nodes.at(b).band }
+      if @borders.has(a, b) { @nodes.at(a).paint != @nodes.at(b).paint }
     }
   }
 }
@@ -302,7 +302,7 @@ pub fn BlobGraph.merge(edit self, blob: Id<Node>) -> Id<Node> {
 
   claim (old self).is_largest_neighbour(result, blob)
   claim not @nodes.has(blob) and @nodes.has(result)
-  claim @nodes.at(result).band == (old self).nodes.at(result).band
+  claim @nodes.at(result).paint == (old self).nodes.at(result).paint
   claim @nodes.at(result).area >= (old self).nodes.at(result).area + (old self).nodes.at(blob).area
   claim if (old self).touching_blobs_differ() { @touching_blobs_differ() }
 
@@ -341,7 +341,7 @@ pub fn BlobGraph.merge(edit self, blob: Id<Node>) -> Id<Node> {
     decreases @nodes.size()
     invariant @nodes.size() <= before.nodes.size()
     invariant @nodes.has(keeper) and @nodes.has(blob) and keeper != blob
-    invariant @nodes.at(keeper).band == (old self).nodes.at(keeper).band
+    invariant @nodes.at(keeper).paint == (old self).nodes.at(keeper).paint
     invariant @nodes.at(keeper).area >= (old self).nodes.at(keeper).area
     invariant @nodes.at(blob).area == (old self).nodes.at(blob).area
     invariant if (old self).touching_blobs_differ() { @touching_blobs_differ() }
@@ -399,13 +399,13 @@ pub fn BlobGraph.merge(edit self, blob: Id<Node>) -> Id<Node> {
 }
 
 spec fn BlobGraph.is_neighbour_like(self, id: Id<Node>, keeper: Id<Node>, blob: Id<Node>) -> Bool {
-  @borders.has(blob, id) and @nodes.has(keeper) and @nodes.at(id).band == @nodes.at(keeper).band
+  @borders.has(blob, id) and @nodes.has(keeper) and @nodes.at(id).paint == @nodes.at(keeper).paint
 }
 
 // Returns a neighbour of `blob`, other than `keeper`, that has the keeper's color.
 fn BlobGraph.neighbour_like(self, keeper: Id<Node>, blob: Id<Node>) -> Id<Node>? {
-  band = @nodes.at(keeper).band
-  @borders.rights_of(blob).first_where(id => id != keeper and @nodes.at(id).band == band)
+  paint = @nodes.at(keeper).paint
+  @borders.rights_of(blob).first_where(id => id != keeper and @nodes.at(id).paint == paint)
 }
 
 pub proof fn a_lone_blob_fills_the_tile(graph: BlobGraph) {

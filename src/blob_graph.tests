@@ -45,7 +45,7 @@ test "a blob that fills the tile has no neighbour" {
 test "a merge joins the blobs of one color that it brings together" {
   var graph = BlobGraph(sketch("010023 010023 010023 010023 010023 010023"))
   keeper = graph.merge(graph.id_of(1))
-  expect graph.nodes.at(keeper) == Node { number: 2, band: 0, area: 24, parts: [2, 0, 1] }
+  expect graph.nodes.at(keeper) == Node { number: 2, paint: 0, area: 24, parts: [2, 0, 1] }
   expect graph.nodes.size() == 3
   expect graph.borders.rights_of(keeper).map(id => graph.nodes.at(id).number).sorted() == [3, 4]
 }

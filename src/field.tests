@@ -1,4 +1,5 @@
 import ./bands { Band, Weights }
+import ./palette { Palette }
 import ./pattern { Pattern }
 import ./specks
 import ./tile { Tile }
@@ -62,7 +63,7 @@ fn bands_for(size: Extent, scale: Extent, seed: u64) -> List<Band> {
 }
 
 fn blob_count(size: Extent, scale: Extent, seed: u64) -> Int {
-  pattern = Pattern(Tile { size }, bands_for(size, scale, seed))
+  pattern = Pattern(Tile { size }, Palette.woodland().paints_of(bands_for(size, scale, seed)))
   specks.remove_specks(pattern, min(size.area(), scale.area()).ceil_div(1000)).blobs.size
 }
 

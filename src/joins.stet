@@ -3,7 +3,7 @@
 import ./edges { Point }
 import ./tile { Repeat }
 
-// The corners of a closed shape, with its paint on the right.
+// The corners of a closed shape, with its blob on the right.
 pub type Polygon = List<Point>
 
 // A line through these points, with its blob on the right.
@@ -143,7 +143,7 @@ fn Frame.close_up(self, take pieces: List<Line>) -> List<Polygon> {
 }
 
 // A hole goes counterclockwise, so its area counts as negative.
-fn encloses_paint(polygons: [Polygon]) -> Bool {
+fn encloses_any_area(polygons: [Polygon]) -> Bool {
   var twice_the_area = 0
   for polygon in polygons {
     for i, a in polygon {
@@ -171,7 +171,7 @@ pub fn Frame.cut(self, take outlines: List<Line>) -> List<Polygon> {
 
   if not open_pieces.is_empty() {
     polygons.append(@close_up(open_pieces))
-  } else if not encloses_paint(polygons) {
+  } else if not encloses_any_area(polygons) {
     // The blob has only holes, so it lies all around the frame.
     polygons.insert(0, @corners())
   }

@@ -7,7 +7,7 @@ import ./bands { Weights }
 import ./extent { Extent }
 import ./field
 import ./merge_rules { is_merged_from }
-import ./painting { color_at, touching_blobs_differ }
+import ./painting { color_at, touching_blobs_differ_in_color }
 import ./palette { Palette }
 import ./pattern { Pattern }
 import ./pixel_size { PixelSize }
@@ -70,17 +70,17 @@ fn design(
   claim every blob in result.blobs { blob.area >= min_area or blob.area == tile.area() }
   claim is_merged_from(
     result,
-    Pattern(tile, colors.join_bands(bands.cut(field.generate(tile.size, scale, seed), weights))),
+    Pattern(tile, colors.paints_of(bands.cut(field.generate(tile.size, scale, seed), weights))),
     min_area,
   )
-  claim touching_blobs_differ(result, colors)
+  claim touching_blobs_differ_in_color(result, colors)
 
-  band_at = colors.join_bands(bands.cut(field.generate(tile.size, scale, seed), weights))
-  unmerged = Pattern(tile, band_at)
+  paint_at = colors.paints_of(bands.cut(field.generate(tile.size, scale, seed), weights))
+  unmerged = Pattern(tile, paint_at)
   pattern = specks.remove_specks(unmerged, min_area)
   proof {
-    painting.joined_bands_make_joined_blobs(unmerged, colors, band_at)
-    painting.joined_blobs_differ(pattern, colors)
+    painting.blobs_have_the_palettes_paints(unmerged, colors, paint_at)
+    painting.different_paints_are_different_colors(pattern, colors)
   }
 
   pattern
@@ -105,13 +105,13 @@ fn main() -> u8 {
       tile = Tile { size: asked.size, repeat: asked.repeat }
       scale = asked.scale else default_scale(asked.size)
       heights = field.generate(asked.size, scale, asked.seed)
-      unmerged = Pattern(tile, asked.colors.join_bands(bands.cut(heights, asked.weights)))
+      unmerged = Pattern(tile, asked.colors.paints_of(bands.cut(heights, asked.weights)))
       is_merged_from(drawn, unmerged, asked.min_area else default_min_area(asked.size, scale))
     }
   }
 
   // However the colors repeat, two blobs that touch are never painted alike.
-  claim before svg.draw(drawn, colors, _) { touching_blobs_differ(drawn, colors) }
+  claim before svg.draw(drawn, colors, _) { touching_blobs_differ_in_color(drawn, colors) }
 
   // With no minimum, each pixel has the color that was named for its band.
   claim before svg.draw(drawn, colors, _) {

@@ -1,8 +1,8 @@
 // Naming a color more than once.
 import server/scenarios { run_command }
-import ./bands
 import ./extent { Extent }
 import ./main { svg_file, with_tool }
+import ./palette { Paint }
 import ./read_back { color_at_each_pixel, expect_true_report, path_at_each_pixel }
 import ./samples { flood_fill, merge_slowly }
 import ./tile { Repeat, Tile }
@@ -94,7 +94,7 @@ const sharings: List<Text> = [
 ]
 
 test "however colors repeat, the picture and the report match a slow model" with scenarios {
-  color_of_band = each(sharings).bytes.map(digit => bands.Band(Int(digit - '0')))
+  color_of_band = each(sharings).bytes.map(digit => Paint(Int(digit - '0')))
   (min_area, repeat) = each((0, Repeat.across), (4, Repeat.both), (15, Repeat.neither))
   colors: List<Str> = ["#333333", "#111111", "#444444", "#222222"]
   weights = [3, 1, 5, 2]
@@ -102,17 +102,18 @@ test "however colors repeat, the picture and the report match a slow model" with
   with_tool(() => {
     shape = "--size {size} --scale 24 --repeat {repeat} -w 3,1,5,2"
     unmerged = run_command("{shape} -m 0 -c {colors.join(",")}").stdout
-    painted = color_at_each_pixel(unmerged, size, colors).map(band => color_of_band[band])
+    band_at = color_at_each_pixel(unmerged, size, colors).map(position => Int(position))
+    painted = band_at.map(band => color_of_band[band])
     color_at = merge_slowly(Tile { size, repeat }, painted, min_area)
     blob_at = flood_fill(Tile { size, repeat }, color_at)
 
-    named = color_of_band.map(color => colors[color]).join(",")
+    named = color_of_band.map(color => colors[Int(color)]).join(",")
     run = run_command("{shape} -m {min_area} -c {named}")
     expect color_at_each_pixel(run.stdout, size, colors) == color_at
     expect path_at_each_pixel(run.stdout, size) == blob_at
 
     var sums = List.filled(Set.of(color_of_band).size, 0)
-    for band, color in color_of_band { sums[color] += weights[band] }
+    for band, color in color_of_band { sums[Int(color)] += weights[band] }
     expect_true_report(run.stderr, run.stdout, size, colors[..sums.size], sums)
   })
 }

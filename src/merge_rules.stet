@@ -4,6 +4,7 @@
 // its color, so the pattern that they began with still says what color a number has.
 part proofs/merge_rules
 
+import ./palette { Paint }
 import ./pattern { Pattern }
 import ./regions {
   are_connected, area_of, marks_agree, marks_whole_blobs, more_pixels_have_more_area,
@@ -11,8 +12,8 @@ import ./regions {
 }
 import ./tile { Tile }
 
-pub spec fn band_of_blob(pattern: Pattern, blob: Int) -> Int {
-  if 0 <= blob < pattern.blobs.size { pattern.blobs[blob].band } else { -1 }
+pub spec fn paint_of_blob(pattern: Pattern, blob: Int) -> Paint? {
+  if 0 <= blob < pattern.blobs.size { pattern.blobs[blob].paint } else { none }
 }
 
 // True if each blob is one patch, and no two that touch share a color.
@@ -20,7 +21,7 @@ pub spec fn are_true_blobs(pattern: Pattern, blob_at: [Int]) -> Bool {
   are_connected(pattern.tile, blob_at) and every a in 0..blob_at.size {
     every b in 0..blob_at.size {
       if pattern.tile.are_adjacent(a, b) and blob_at[a] != blob_at[b] {
-        band_of_blob(pattern, blob_at[a]) != band_of_blob(pattern, blob_at[b])
+        paint_of_blob(pattern, blob_at[a]) != paint_of_blob(pattern, blob_at[b])
       }
     }
   }
@@ -58,7 +59,7 @@ pub spec fn goes_to_keeper(
   keeper: Int,
   number: Int,
 ) -> Bool {
-  is_alike = band_of_blob(pattern, number) == band_of_blob(pattern, keeper)
+  is_alike = paint_of_blob(pattern, number) == paint_of_blob(pattern, keeper)
   number == blob or (is_alike and touch(pattern.tile, blob_at, blob, number))
 }
 
@@ -104,7 +105,7 @@ pub spec fn has_colors_of(picture: Pattern, pattern: Pattern, blob_at: [Int]) ->
   picture.tile == pattern.tile
     and picture.blob_at.size == blob_at.size
     and every pixel, number in blob_at {
-      band_of_blob(picture, picture.blob_at[pixel]) == band_of_blob(pattern, number)
+      paint_of_blob(picture, picture.blob_at[pixel]) == paint_of_blob(pattern, number)
     }
 }
 

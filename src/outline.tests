@@ -1,8 +1,8 @@
 import random
-import ./bands
 import ./extent { Extent }
+import ./palette { Paint }
 import ./read_back { distance_to_side, pixel_center, winding_number }
-import ./samples { Scatter, SmallSide, bands_of, sketch }
+import ./samples { Scatter, SmallSide, paints_of, sketch }
 import ./specks
 import ./tile { Repeat, Tile }
 
@@ -27,12 +27,12 @@ test "a lone pixel is a diamond" {
 }
 
 test "the staircase around a disc becomes a circle" {
-  band_at = List.filled_by(40 * 40, pixel => {
+  paint_at = List.filled_by(40 * 40, pixel => {
     Int((F64(pixel % 40) - 19.5).hypot(F64(pixel / 40) - 19.5) < 15.0)
   })
 
   tile = Tile { size: Extent.square(40) }
-  for point in outlines(Pattern(tile, band_at.map(band => bands.Band(band))))[1][0] {
+  for point in outlines(Pattern(tile, paint_at.map(paint => Paint(paint))))[1][0] {
     expect 146.0 < F64(point.x - 200).hypot(F64(point.y - 200)) < 152.0
   }
 }
@@ -43,12 +43,12 @@ test "a lone pixel is a diamond beside a join too" {
 }
 
 test "a disc that the joins cut into quarters is still a circle" {
-  band_at = List.filled_by(40 * 40, pixel => {
+  paint_at = List.filled_by(40 * 40, pixel => {
     (x, y) = ((pixel % 40 + 26) % 40, (pixel / 40 + 14) % 40)
-    bands.Band(Int((F64(x) - 19.5).hypot(F64(y) - 19.5) < 15.0))
+    Paint(Int((F64(x) - 19.5).hypot(F64(y) - 19.5) < 15.0))
   })
 
-  quarters = outlines(Pattern(Tile { size: Extent.square(40) }, band_at))[0]
+  quarters = outlines(Pattern(Tile { size: Extent.square(40) }, paint_at))[0]
   expect quarters.size == 4
   for quarter in quarters {
     for point in quarter {
@@ -88,19 +88,19 @@ fn laid_on_a_sheet(pattern: Pattern) -> (Pattern, Point) {
   (size, repeat) = (pattern.tile.size, pattern.tile.repeat)
   margin = Point { x: 20 * Int(repeat is :both | :across), y: 20 * Int(repeat is :both | :down) }
   sheet = Extent { width: size.width + 2 * margin.x, height: size.height + 2 * margin.y }
-  band_at = bands_of(pattern)
+  paint_at = paints_of(pattern)
   copies = List.filled_by(sheet.area(), pixel => {
     x = (pixel % sheet.width - margin.x).floor_mod(size.width)
     y = (pixel / sheet.width - margin.y).floor_mod(size.height)
-    band_at[y * size.width + x]
+    paint_at[y * size.width + x]
   })
 
   (Pattern(Tile { size: sheet, repeat: :neither }, copies), margin)
 }
 
-// Returns the sides of each band's outlines that come near a tile of this size at `origin`,
+// Returns the sides of each paint's outlines that come near a tile of this size at `origin`,
 // measured from there.
-fn sides_by_band(pattern: Pattern, origin: Point, size: Extent) -> List<List<(Point, Point)>> {
+fn sides_by_paint(pattern: Pattern, origin: Point, size: Extent) -> List<List<(Point, Point)>> {
   var sides = List.filled(4, List<(Point, Point)>())
   for number, polygons in outlines(pattern) {
     for polygon in polygons {
@@ -111,7 +111,7 @@ fn sides_by_band(pattern: Pattern, origin: Point, size: Extent) -> List<List<(Po
           and min(a.x, b.x) <= size.width * 10 + 1
           and max(a.y, b.y) >= -1
           and min(a.y, b.y) <= size.height * 10 + 1
-        if is_near { sides[pattern.blobs[number].band].push((a, b)) }
+        if is_near { sides[Int(pattern.blobs[number].paint)].push((a, b)) }
       }
     }
   }
@@ -141,10 +141,10 @@ test "the same pixels get the same outline, wherever the join falls" (
   pattern = specks.remove_specks(scatter.pattern(), min_area)
   size = pattern.tile.size
   (sheet, origin) = laid_on_a_sheet(pattern)
-  on_sheet = sides_by_band(sheet, origin, size)
-  for band, in_tile in sides_by_band(pattern, Point { x: 0, y: 0 }, size) {
-    expect_to_follow(in_tile, on_sheet[band], size)
-    expect_to_follow(on_sheet[band], in_tile, size)
+  on_sheet = sides_by_paint(sheet, origin, size)
+  for paint, in_tile in sides_by_paint(pattern, Point { x: 0, y: 0 }, size) {
+    expect_to_follow(in_tile, on_sheet[paint], size)
+    expect_to_follow(on_sheet[paint], in_tile, size)
   }
 }
 
@@ -172,7 +172,7 @@ fn blobs_over(shapes: [List<Polygon>], x: F64, y: F64) -> List<Int> {
   shapes.map(polygons => winding_number(polygons, x, y))
 }
 
-// A side with no paint beside it would still be stroked, and a plotter would cut along it.
+// A side with nothing filled beside it would still be stroked, and a plotter would cut along it.
 test "each side is in the tile, with its own blob on its right and not on its left" (
   scatter: Scatter,
   min_area: SmallSide,

@@ -3,6 +3,11 @@ import colors { Color }
 import ./bands { Band }
 
 const all_bands: [Band; 4] = [0, 1, 2, 3]
+const all_paints: [Paint; 4] = [0, 1, 2, 3]
+
+// One of a palette's different colors. Bands that were given the same color share a paint, which is
+// numbered as the lowest of them is.
+pub type Paint = distinct Int where 0 <= it <= 3
 
 // Any of them may be the same.
 pub data Palette { of_band: [Color; 4] } where are_solid(of_band)
@@ -24,50 +29,54 @@ pub fn Palette.woodland() -> Palette {
   }
 }
 
-// Returns a band's color as #rrggbb.
-pub fn Palette.hex(self, band: Band) -> Text { "#{(@of_band[band].rgba >> 8).hex(6)}" }
+pub fn Palette.color_of(self, paint: Paint) -> Color { @of_band[Int(paint)] }
 
-// Returns the bands that have this one's color, from the lowest up.
-pub fn Palette.bands_like(self, band: Band) -> List<Band> {
-  claim every other in all_bands { result.has(other) == (@of_band[other] == @of_band[band]) }
+// Returns a paint's color as #rrggbb.
+pub fn Palette.hex(self, paint: Paint) -> Text { as_hex(@color_of(paint)) }
 
-  all_bands.filter(other => @of_band[other] == @of_band[band])
+fn as_hex(color: Color) -> Text { "#{(color.rgba >> 8).hex(6)}" }
+
+// Returns the bands that have this color, from the lowest up.
+pub fn Palette.bands_with(self, color: Color) -> List<Band> {
+  claim every band in all_bands { result.has(band) == (@of_band[band] == color) }
+
+  all_bands.filter(band => @of_band[band] == color)
 }
 
-// Returns the lowest band that has this one's color, which stands for that color in a pattern.
-pub fn Palette.first_like(self, band: Band) -> Band {
+fn Palette.paint_of(self, band: Band) -> Paint {
   claim never panics
-  claim @of_band[result] == @of_band[band]
-  claim @is_first_of_its_color(result)
+  claim @of_band[Int(result)] == @of_band[band]
+  claim @has_paint(result)
 
-  @bands_like(band)[0]
+  Paint(@bands_with(@of_band[band])[0])
 }
 
-// Returns one band for each different color, in the order in which they're first named.
-pub fn Palette.first_bands(self) -> List<Band> {
-  claim every color in @of_band { result.count(band => @of_band[band] == color) == 1 }
-  claim result.is_sorted() and every band in result { @is_first_of_its_color(band) }
+// Returns a paint for each different color, in the order in which they're first named.
+pub fn Palette.paints(self) -> List<Paint> {
+  claim every color in @of_band { result.count(paint => @of_band[Int(paint)] == color) == 1 }
+  claim result.is_sorted() and every paint in result { @has_paint(paint) }
 
-  all_bands.filter(band => @first_like(band) == band)
+  all_paints.filter(paint => @paint_of(Int(paint)) == paint)
 }
 
-pub spec fn Palette.is_first_of_its_color(self, band: Band) -> Bool {
-  every lower in 0..band { @of_band[lower] != @of_band[band] }
+// A number isn't one of this palette's paints if a lower one already stands for its color.
+pub spec fn Palette.has_paint(self, paint: Paint) -> Bool {
+  every lower in 0..Int(paint) { @of_band[lower] != @of_band[Int(paint)] }
 }
 
-// Makes the bands of each color into one, so that a patch of that color is found as one blob.
-pub fn Palette.join_bands(self, band_at: [Band]) -> List<Band> {
+// Returns each pixel's paint, so that a patch of one color is one blob, whatever bands it spans.
+pub fn Palette.paints_of(self, band_at: [Band]) -> List<Paint> {
   claim result.size == band_at.size
-  claim every pixel, band in result {
-    @of_band[band] == @of_band[band_at[pixel]] and @is_first_of_its_color(band)
+  claim every pixel, paint in result {
+    @of_band[Int(paint)] == @of_band[band_at[pixel]] and @has_paint(paint)
   }
 
-  firsts = all_bands.map(band => @first_like(band))
-  band_at.map(band => firsts[band])
+  paints = all_bands.map(band => @paint_of(band))
+  band_at.map(band => paints[band])
 }
 
 pub Palette is Shown {
-  fn text(self) -> Text { "{@hex(0)},{@hex(1)},{@hex(2)},{@hex(3)}" }
+  fn text(self) -> Text { @of_band.map(as_hex).join(",") }
 }
 
 pub Palette is FromText {
@@ -87,7 +96,8 @@ test "colors are written with six digits" {
   var of_band = Palette.woodland().of_band
   for band, blue in [0, 1, 16, 255] { of_band[band] = colors.rgb(0, 0, u8(blue)) }
   palette = Palette { of_band }
-  expect [0, 1, 2, 3].map(band => palette.hex(band)) == ["#000000", "#000001", "#000010", "#0000ff"]
+  expect palette.paints().map(paint => palette.hex(paint))
+    == ["#000000", "#000001", "#000010", "#0000ff"]
 }
 
 test "a palette can't have a color that shows what's behind it" {
@@ -105,11 +115,11 @@ test "a palette is read from names and hex digits" {
 }
 
 test "colors are the same if their red, green and blue are, however they're written" {
-  expect Palette.read("red,f00,#FF0000,rgb(255 0 0)")?.first_bands() == [0]
-  expect Palette.read("tan,black,#d2b48cff,olive")?.first_bands() == [0, 1, 3]
-  expect Palette.read("000,010000,000100,000001")?.first_bands() == [0, 1, 2, 3]
+  expect Palette.read("red,f00,#FF0000,rgb(255 0 0)")?.paints() == [0]
+  expect Palette.read("tan,black,#d2b48cff,olive")?.paints() == [0, 1, 3]
+  expect Palette.read("000,010000,000100,000001")?.paints() == [0, 1, 2, 3]
 }
 
-test "the bands of one color become the lowest of them" {
-  expect Palette.read("tan,black,black,tan")?.join_bands([3, 2, 1, 0, 2]) == [0, 1, 1, 0, 1]
+test "the bands of one color get one paint, which has the lowest of their numbers" {
+  expect Palette.read("tan,black,black,tan")?.paints_of([3, 2, 1, 0, 2]) == [0, 1, 1, 0, 1]
 }

@@ -1,16 +1,13 @@
-// A tile that's divided into blobs, which are the connected patches of one band.
-//
-// From here on, a band stands for a color. So bands that share a color have to be made into one
-// first, by Palette.join_bands.
+// A tile that's divided into blobs, which are the connected patches of one paint.
 import graph
-import ./bands { Band }
+import ./palette { Paint }
 import ./regions { are_connected, marks_agree, marks_whole_blobs }
 import ./tile { Tile }
 
 // Blobs are numbered from 0.
 pub type BlobNumber = Size
 
-pub data Blob { band: Band, area: Size }
+pub data Blob { paint: Paint, area: Size }
 
 pub type Pattern {
   pub readonly tile: Tile,
@@ -49,90 +46,90 @@ spec fn is_in_reading_order(blob_at: [BlobNumber]) -> Bool {
 }
 
 spec fn are_same_or_unlike(blobs: [Blob], a: BlobNumber, b: BlobNumber) -> Bool {
-  a == b or blobs[a].band != blobs[b].band
+  a == b or blobs[a].paint != blobs[b].paint
 }
 
 // Returns, for each pixel, the first pixel of its blob.
-fn first_pixels(tile: Tile, band_at: [Band]) -> List<Size> {
-  require band_at.size == tile.area()
-  claim result.size == band_at.size
-  claim every pixel, first in result { first <= pixel and band_at[first] == band_at[pixel] }
-  claim every pixel in 0..band_at.size {
+fn first_pixels(tile: Tile, paint_at: [Paint]) -> List<Size> {
+  require paint_at.size == tile.area()
+  claim result.size == paint_at.size
+  claim every pixel, first in result { first <= pixel and paint_at[first] == paint_at[pixel] }
+  claim every pixel in 0..paint_at.size {
     if tile.right_of(pixel) is some(right) {
-      band_at[pixel] != band_at[right] or result[pixel] == result[right]
+      paint_at[pixel] != paint_at[right] or result[pixel] == result[right]
     }
   }
 
-  claim every pixel in 0..band_at.size {
+  claim every pixel in 0..paint_at.size {
     if tile.below(pixel) is some(below) {
-      band_at[pixel] != band_at[below] or result[pixel] == result[below]
+      paint_at[pixel] != paint_at[below] or result[pixel] == result[below]
     }
   }
 
-  // Each pixel is connected to its first pixel, through pixels of its band.
+  // Each pixel is connected to its first pixel, through pixels of its paint.
   claim every marks: List<Int> {
-    if marks_agree(tile, band_at, marks) {
+    if marks_agree(tile, paint_at, marks) {
       every pixel, first in result { marks[first] == marks[pixel] }
     }
   }
 
   var patches = graph.UnionFind.new()
-  for pixel, band in band_at {
-    // Only pixels of one band are ever put in one set.
-    invariant every each in 0..band_at.size {
+  for pixel, paint in paint_at {
+    // Only pixels of one paint are ever put in one set.
+    invariant every each in 0..paint_at.size {
       first = patches.smallest_in_set(each)
-      0 <= first <= each and band_at[first] == band_at[each]
+      0 <= first <= each and paint_at[first] == paint_at[each]
     }
 
     invariant every done in 0..pixel {
       if tile.right_of(done) is some(right) {
-        band_at[done] != band_at[right]
+        paint_at[done] != paint_at[right]
           or patches.smallest_in_set(done) == patches.smallest_in_set(right)
       }
     }
 
     invariant every done in 0..pixel {
       if tile.below(done) is some(below) {
-        band_at[done] != band_at[below]
+        paint_at[done] != paint_at[below]
           or patches.smallest_in_set(done) == patches.smallest_in_set(below)
       }
     }
 
     invariant every marks: List<Int> {
-      if marks_agree(tile, band_at, marks) {
-        every each in 0..band_at.size { marks[patches.smallest_in_set(each)] == marks[each] }
+      if marks_agree(tile, paint_at, marks) {
+        every each in 0..paint_at.size { marks[patches.smallest_in_set(each)] == marks[each] }
       }
     }
 
-    if tile.right_of(pixel) is some(right) and band_at[right] == band {
+    if tile.right_of(pixel) is some(right) and paint_at[right] == paint {
       prove tile.are_adjacent(pixel, right)
       _ = patches.union(pixel, right)
     }
 
-    if tile.below(pixel) is some(below) and band_at[below] == band {
+    if tile.below(pixel) is some(below) and paint_at[below] == paint {
       prove tile.are_adjacent(pixel, below)
       _ = patches.union(pixel, below)
     }
   }
 
-  patches.labels(band_at.size)
+  patches.labels(paint_at.size)
 }
 
-// Finds the blobs in a tile that has these bands.
-pub fn Pattern.new(tile: Tile, band_at: [Band]) -> Pattern {
-  require band_at.size == tile.area()
+// Finds the blobs in a tile that has these paints.
+pub fn Pattern.new(tile: Tile, paint_at: [Paint]) -> Pattern {
+  require paint_at.size == tile.area()
   claim result.tile == tile
-  claim every pixel, band in band_at { result.blobs[result.blob_at[pixel]].band == band }
+  claim every pixel, paint in paint_at { result.blobs[result.blob_at[pixel]].paint == paint }
 
-  firsts = first_pixels(tile, band_at)
+  firsts = first_pixels(tile, paint_at)
   var blob_at = List<BlobNumber>(), blobs = List<Blob>()
   spec var starts = List<Int>()  // The first pixel of each blob.
   for pixel, first in firsts {
     invariant blob_at.size == pixel
     invariant every number in blob_at { number < blobs.size }
 
-    // Each pixel so far is in a blob of its own band.
-    invariant every done in 0..pixel { blobs[blob_at[done]].band == band_at[done] }
+    // Each pixel so far is in a blob of its own paint.
+    invariant every done in 0..pixel { blobs[blob_at[done]].paint == paint_at[done] }
     invariant every done in 0..pixel { blob_at[done] == blob_at[firsts[done]] }
 
     // Each area counts the pixels so far.
@@ -144,21 +141,21 @@ pub fn Pattern.new(tile: Tile, band_at: [Band]) -> Pattern {
     invariant every number, start in starts { 0 <= start < pixel and blob_at[start] == number }
 
     invariant every marks: List<Int> {
-      if marks_agree(tile, band_at, marks) {
+      if marks_agree(tile, paint_at, marks) {
         every done in 0..pixel { marks[done] == marks[starts[blob_at[done]]] }
       }
     }
 
     spec starts = if first == pixel { starts + [pixel] } else { starts }
     number = if first == pixel { blobs.size } else { blob_at[first] }
-    if number == blobs.size { blobs.push(Blob { band: band_at[pixel], area: 0 }) }
+    if number == blobs.size { blobs.push(Blob { paint: paint_at[pixel], area: 0 }) }
     blobs[number].area += 1
     blob_at.push(number)
   }
 
   prove every marks: List<Int> {
     if marks_agree(tile, blob_at, marks) {
-      marks_agree(tile, band_at, marks) and marks_whole_blobs(blob_at, marks)
+      marks_agree(tile, paint_at, marks) and marks_whole_blobs(blob_at, marks)
     }
   }
 

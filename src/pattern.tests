@@ -3,7 +3,7 @@ import ./samples { Scatter, flood_fill, sketch }
 test "a blob carries on across the tile's edges" {
   pattern = sketch("101 000 101")
   expect pattern.blob_at == [0, 1, 0, 1, 1, 1, 0, 1, 0]
-  expect pattern.blobs == [Blob { band: 1, area: 4 }, Blob { band: 0, area: 5 }]
+  expect pattern.blobs == [Blob { paint: 1, area: 4 }, Blob { paint: 0, area: 5 }]
 }
 
 test "a blob ends at an edge that touches no other" {
@@ -16,10 +16,10 @@ test "pixels that meet only at a corner are in different blobs" {
   expect sketch("01 10").blob_at == [0, 1, 2, 3]
 }
 
-test "a tile of one pixel is one blob" { expect sketch("3").blobs == [Blob { band: 3, area: 1 }] }
+test "a tile of one pixel is one blob" { expect sketch("3").blobs == [Blob { paint: 3, area: 1 }] }
 
 test "the blobs are those that a flood fill finds" (scatter: Scatter) {
-  expected = flood_fill(scatter.tile(), scatter.bands())
+  expected = flood_fill(scatter.tile(), scatter.paints())
   pattern = scatter.pattern()
   expect pattern.blob_at.map(number => Int(number)) == expected
   expect pattern.blobs.size == Set.of(expected).size

@@ -1,8 +1,8 @@
 // Reads a picture back for tests, from its text down to its pixels. It shares no code with the
 // program, and expects a tag on each line.
-import ./bands { Band }
 import ./edges { Point }
 import ./extent { Extent }
+import ./palette { Paint }
 
 pub fn attribute(tag: Str, name: Str) -> Str? { (try tag.cut_text(" {name}=\"").1).cut('"').0 }
 
@@ -76,10 +76,10 @@ pub fn path_at_each_pixel(picture: Str, size: Extent) -> List<Int> {
 }
 
 // Returns each pixel's color, as its position in `colors`.
-pub fn color_at_each_pixel(picture: Str, size: Extent, colors: [Str]) -> List<Band> {
+pub fn color_at_each_pixel(picture: Str, size: Extent, colors: [Str]) -> List<Paint> {
   paths = paths_in(picture)
   path_at_each_pixel(picture, size).map(position => {
-    Band(colors.find(fill_of(paths[position])) else panic("not one of the colors"))
+    Paint(colors.find(fill_of(paths[position])) else panic("not one of the colors"))
   })
 }
 
@@ -105,7 +105,7 @@ pub fn expect_true_report(report: Str, picture: Str, size: Extent, colors: [Str]
 
   color_at = color_at_each_pixel(picture, size, colors)
   for position, color in colors {
-    share = percent_of(color_at.count(each => each == position), size.area())
+    share = percent_of(color_at.count(each => Int(each) == position), size.area())
     wanted = percent_of(weights[position], weights.sum())
     expect lines[position + 1].words().list().join(" ") == "{color} {share} {wanted}"
   }

@@ -19,11 +19,11 @@ pub spec fn joined(blob_at: [Int], keeper: Int, gone: Int) -> [Int] {
   blob_at.map(number => if number == gone { keeper } else { number })
 }
 
-// True if no two touching pixels of one blob are marked differently.
-pub spec fn marks_agree(tile: Tile, blob_at: [Int], marks: [Int]) -> Bool {
-  marks.size == blob_at.size and every a in 0..blob_at.size {
-    every b in 0..blob_at.size {
-      if tile.are_adjacent(a, b) and blob_at[a] == blob_at[b] { marks[a] == marks[b] }
+// True if no two touching pixels of one kind are marked differently. A kind is a blob or a paint.
+pub spec fn marks_agree<T: Exact>(tile: Tile, kind_at: [T], marks: [Int]) -> Bool {
+  marks.size == kind_at.size and every a in 0..kind_at.size {
+    every b in 0..kind_at.size {
+      if tile.are_adjacent(a, b) and kind_at[a] == kind_at[b] { marks[a] == marks[b] }
     }
   }
 }

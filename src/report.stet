@@ -27,11 +27,11 @@ fn area_of_color(pattern: Pattern, palette: Palette, color: Color) -> Int {
   claim result == pattern.blob_at.count(number => has_color(pattern, palette, number, color))
 
   proof areas_add_up(pattern, palette, color, pattern.blobs.size)
-  pattern.blobs.filter(blob => palette.of_band[blob.band] == color).sum(blob => Int(blob.area))
+  pattern.blobs.filter(blob => palette.color_of(blob.paint) == color).sum(blob => Int(blob.area))
 }
 
 spec fn has_color(pattern: Pattern, palette: Palette, number: Int, color: Color) -> Bool {
-  pattern.blobs.get(number) is some(blob) and palette.of_band[blob.band] == color
+  pattern.blobs.get(number) is some(blob) and palette.of_band[Int(blob.paint)] == color
 }
 
 // The areas of a color's blobs that are numbered below `end` add up to the count of their pixels.
@@ -39,7 +39,7 @@ proof fn areas_add_up(pattern: Pattern, palette: Palette, color: Color, end: Int
   require 0 <= end <= pattern.blobs.size
 
   claim pattern.blobs[..end]
-      .filter(blob => palette.of_band[blob.band] == color)
+      .filter(blob => palette.of_band[Int(blob.paint)] == color)
       .sum(blob => Int(blob.area))
     == pattern.blob_at.count(number => number < end and has_color(pattern, palette, number, color))
 
@@ -61,11 +61,12 @@ proof fn areas_add_up(pattern: Pattern, palette: Palette, color: Color, end: Int
 
 pub fn describe(pattern: Pattern, palette: Palette, weights: Weights) -> Text {
   var lines: List<Text> = ["color     share  wanted"]
-  for band in palette.first_bands() {
-    area = area_of_color(pattern, palette, palette.of_band[band])
+  for paint in palette.paints() {
+    color = palette.color_of(paint)
+    area = area_of_color(pattern, palette, color)
     share = percent(Nat.from_u64(u64(area)), Nat.from_u64(u64(pattern.tile.area())))
-    wanted = percent(weights.sum_of(palette.bands_like(band)), weights.total())
-    lines.push("{palette.hex(band)}  {share}  {wanted}")
+    wanted = percent(weights.sum_of(palette.bands_with(color)), weights.total())
+    lines.push("{palette.hex(paint)}  {share}  {wanted}")
   }
 
   smallest = pattern.blobs.map(blob => blob.area).min() else panic("a tile has a blob")

@@ -1,19 +1,19 @@
 // Small patterns for tests, and a slow, plain model of blobs that shares no code with the program.
 import random
-import ./bands { Band }
 import ./extent { Extent }
+import ./palette { Paint }
 import ./pattern { Pattern }
 import ./tile { Repeat, Tile }
 
-// Reads a picture such as "01 23", which has a word for each row and a digit for each band.
+// Reads a picture such as "01 23", which has a word for each row and a digit for each paint.
 pub fn sketch(rows: Str, repeat: Repeat = :both) -> Pattern {
-  band_at = rows.bytes.filter(byte => byte != ' ').map(digit => Band(Int(digit - '0')))
+  paint_at = rows.bytes.filter(byte => byte != ' ').map(digit => Paint(Int(digit - '0')))
   height = rows.words().count()
-  Pattern(Tile { size: Extent { width: band_at.size / height, height }, repeat }, band_at)
+  Pattern(Tile { size: Extent { width: paint_at.size / height, height }, repeat }, paint_at)
 }
 
-pub fn bands_of(pattern: Pattern) -> List<Band> {
-  pattern.blob_at.map(number => pattern.blobs[number].band)
+pub fn paints_of(pattern: Pattern) -> List<Paint> {
+  pattern.blob_at.map(number => pattern.blobs[number].paint)
 }
 
 pub type SmallSide = Int where 1 <= it <= 9
@@ -23,7 +23,7 @@ pub data Scatter {
   width: SmallSide,
   height: SmallSide,
   repeat: Repeat,
-  highest_band: Band,
+  highest_paint: Paint,
   seed: u64,
 }
 
@@ -31,13 +31,13 @@ pub fn Scatter.tile(self) -> Tile {
   Tile { size: Extent { width: @width, height: @height }, repeat: @repeat }
 }
 
-pub fn Scatter.bands(self) -> List<Band> {
-  var rng = random.new(@seed), band_at = List<Band>()
-  for _ in 0..@width * @height { band_at.push(rng.below(@highest_band + 1)) }
-  band_at
+pub fn Scatter.paints(self) -> List<Paint> {
+  var rng = random.new(@seed), paint_at = List<Paint>()
+  for _ in 0..@width * @height { paint_at.push(Paint(rng.below(Int(@highest_paint) + 1))) }
+  paint_at
 }
 
-pub fn Scatter.pattern(self) -> Pattern { Pattern(@tile(), @bands()) }
+pub fn Scatter.pattern(self) -> Pattern { Pattern(@tile(), @paints()) }
 
 pub fn pixels_around(tile: Tile, pixel: Int) -> List<Int> {
   (width, height) = (tile.size.width, tile.size.height)
@@ -50,13 +50,13 @@ pub fn pixels_around(tile: Tile, pixel: Int) -> List<Int> {
 }
 
 // Returns each pixel's blob number.
-pub fn flood_fill(tile: Tile, band_at: [Band]) -> List<Int> {
-  var blob_at = List.filled(band_at.size, -1), count = 0
-  for start in 0..band_at.size {
+pub fn flood_fill(tile: Tile, paint_at: [Paint]) -> List<Int> {
+  var blob_at = List.filled(paint_at.size, -1), count = 0
+  for start in 0..paint_at.size {
     if blob_at[start] >= 0 { continue }
     var waiting: List<Int> = [start]
     while waiting.pop() is some(pixel) {
-      if blob_at[pixel] >= 0 or band_at[pixel] != band_at[start] { continue }
+      if blob_at[pixel] >= 0 or paint_at[pixel] != paint_at[start] { continue }
       blob_at[pixel] = count
       waiting.append(pixels_around(tile, pixel))
     }
@@ -68,12 +68,12 @@ pub fn flood_fill(tile: Tile, band_at: [Band]) -> List<Int> {
 }
 
 // Follows the spec on the pixels themselves, and measures everything again after each merge.
-pub fn merge_slowly(tile: Tile, take band_at: List<Band>, min_area: Int) -> List<Band> {
-  var blob_at = flood_fill(tile, band_at)
+pub fn merge_slowly(tile: Tile, take paint_at: List<Paint>, min_area: Int) -> List<Paint> {
+  var blob_at = flood_fill(tile, paint_at)
   loop {
     areas = List.filled_by(blob_at.size, number => blob_at.count(each => each == number))
     small = blob_at.filter(number => areas[number] < min_area)
-    speck = small.min_by(number => (areas[number], number)) else return band_at
+    speck = small.min_by(number => (areas[number], number)) else return paint_at
 
     var around = List<Int>()
     for pixel, number in blob_at {
@@ -81,12 +81,12 @@ pub fn merge_slowly(tile: Tile, take band_at: List<Band>, min_area: Int) -> List
     }
 
     around.retain(pixel => blob_at[pixel] != speck)
-    into = around.min_by(pixel => (-areas[blob_at[pixel]], blob_at[pixel])) else return band_at
+    into = around.min_by(pixel => (-areas[blob_at[pixel]], blob_at[pixel])) else return paint_at
     for pixel, number in blob_at {
-      if number == speck { band_at[pixel] = band_at[into] }
+      if number == speck { paint_at[pixel] = paint_at[into] }
     }
 
-    patch_at = flood_fill(tile, band_at)
+    patch_at = flood_fill(tile, paint_at)
     for pixel, patch in patch_at {
       if patch == patch_at[into] { blob_at[pixel] = blob_at[into] }
     }

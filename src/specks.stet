@@ -1,11 +1,11 @@
 // Merges away the specks, which are the blobs under the minimum area.
 import idmap { Id }
-import ./bands { Band }
 import ./blob_graph { BlobGraph, Node }
 import ./merge_rules {
-  History, Merge, after, band_of_blob, follow_the_rules, has_no_specks, is_merged_from,
+  History, Merge, after, paint_of_blob, follow_the_rules, has_no_specks, is_merged_from,
   is_next_speck,
 }
+import ./palette { Paint }
 import ./pattern { BlobNumber, Pattern }
 
 // A blob that's waiting to merge, with the area that it had when it was queued.
@@ -98,33 +98,33 @@ fn merge_specks(edit graph: BlobGraph, min_area: Size) -> ProofOnly<History> {
   proof_only(History { merges })
 }
 
-// Returns the band that each pixel has in the graph.
-fn repaint(pattern: Pattern, graph: BlobGraph) -> List<Band> {
+// Returns the paint that each pixel has in the graph.
+fn repaint(pattern: Pattern, graph: BlobGraph) -> List<Paint> {
   proved require graph.pattern == pattern
   claim result.size == graph.blob_at.size
-  claim every pixel, band in result { band == band_of_blob(pattern, graph.blob_at[pixel]) }
+  claim every pixel, paint in result { paint == paint_of_blob(pattern, graph.blob_at[pixel]) }
 
-  var bands = pattern.blobs.map(blob => blob.band)
+  var paints = pattern.blobs.map(blob => blob.paint)
   ids = graph.nodes.ids()
   for at, id in ids {
     invariant every pixel, number in graph.blob_at {
       if ids[..at].has(graph.ids[number]) {
-        bands[pattern.blob_at[pixel]] == band_of_blob(pattern, number)
+        paints[pattern.blob_at[pixel]] == paint_of_blob(pattern, number)
       }
     }
 
     node = graph.nodes.at(id)
-    spec before = bands
+    spec before = paints
     for done, part in node.parts {
-      invariant every number, band in bands {
-        band == if node.parts[..done].has(number) { node.band } else { before[number] }
+      invariant every number, paint in paints {
+        paint == if node.parts[..done].has(number) { node.paint } else { before[number] }
       }
 
-      bands[part] = node.band
+      paints[part] = node.paint
     }
   }
 
-  pattern.blob_at.map(number => bands[number])
+  pattern.blob_at.map(number => paints[number])
 }
 
 pub fn remove_specks(pattern: Pattern, min_area: Size) -> Pattern {
@@ -137,12 +137,12 @@ pub fn remove_specks(pattern: Pattern, min_area: Size) -> Pattern {
   // A blob that's big enough never loses a pixel to another color.
   claim every pixel, number in pattern.blob_at {
     if pattern.blobs[number].area >= min_area {
-      result.blobs[result.blob_at[pixel]].band == pattern.blobs[number].band
+      result.blobs[result.blob_at[pixel]].paint == pattern.blobs[number].paint
     }
   }
 
   // No color appears that the pattern didn't have.
-  claim every blob in result.blobs { pattern.blobs.any(each => each.band == blob.band) }
+  claim every blob in result.blobs { pattern.blobs.any(each => each.paint == blob.paint) }
 
   var graph = BlobGraph(pattern)
   history = merge_specks(edit graph, min_area)
@@ -159,7 +159,7 @@ pub fn remove_specks(pattern: Pattern, min_area: Size) -> Pattern {
 
   prove every pixel, number in pattern.blob_at {
     if pattern.blobs[number].area >= min_area {
-      band_of_blob(pattern, graph.blob_at[pixel]) == pattern.blobs[number].band
+      paint_of_blob(pattern, graph.blob_at[pixel]) == pattern.blobs[number].paint
     }
   } by {
     merge_rules.large_blobs_keep_their_color(pattern, min_area, history.merges, pixel)

@@ -1,4 +1,4 @@
-import ./samples { Scatter, bands_of, merge_slowly, sketch }
+import ./samples { Scatter, paints_of, merge_slowly, sketch }
 
 test "a speck takes the color of its largest neighbour" {
   expect remove_specks(sketch("0111 0121 0111 0111"), 2) == sketch("0111 0111 0111 0111")
@@ -27,15 +27,15 @@ test "a tile under the minimum area becomes one blob" (scatter: Scatter) {
 
 test "a blob that's big enough never loses a pixel" (scatter: Scatter) {
   before = scatter.pattern()
-  after = bands_of(remove_specks(before, 4))
+  after = paints_of(remove_specks(before, 4))
   for pixel, number in before.blob_at {
-    if before.blobs[number].area >= 4 { expect after[pixel] == before.blobs[number].band }
+    if before.blobs[number].area >= 4 { expect after[pixel] == before.blobs[number].paint }
   }
 }
 
 test "merging matches a slow model" (scatter: Scatter) {
   for min_area in [1, 2, 3, 5, 9, 20, 82] {
-    expected = merge_slowly(scatter.tile(), scatter.bands(), min_area)
-    expect bands_of(remove_specks(scatter.pattern(), min_area)) == expected
+    expected = merge_slowly(scatter.tile(), scatter.paints(), min_area)
+    expect paints_of(remove_specks(scatter.pattern(), min_area)) == expected
   }
 }

@@ -48,7 +48,7 @@ pub fn draw(pattern: Pattern, palette: Palette, pixel_size: PixelSize? = none) -
     uses nothing {
   var paths = ""
   for number, polygons in outline.outlines(pattern) {
-    paths.add(path(polygons, palette.hex(pattern.blobs[number].band)))
+    paths.add(path(polygons, palette.hex(pattern.blobs[number].paint)))
   }
 
   (width, height) = (pattern.tile.size.width, pattern.tile.size.height)

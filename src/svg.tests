@@ -1,5 +1,5 @@
 import ./read_back { paths_in }
-import ./samples { Scatter, bands_of, sketch }
+import ./samples { Scatter, paints_of, sketch }
 import ./viewer { View }
 
 test "a hole is part of its blob's path" {
@@ -32,8 +32,8 @@ test "a viewer shows each pixel in its blob's color, at any zoom" (scatter: Scat
   palette = Palette.woodland()
   for zoom in zooms {
     view = View(draw(pattern, palette), zoom)
-    for pixel, band in bands_of(pattern) {
-      expect view.color_of_pixel(scatter.width, pixel) == palette.hex(band)
+    for pixel, paint in paints_of(pattern) {
+      expect view.color_of_pixel(scatter.width, pixel) == palette.hex(paint)
     }
   }
 }

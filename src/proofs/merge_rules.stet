@@ -22,7 +22,7 @@ proof fn a_merge_keeps_true_blobs(pattern: Pattern, blob_at: [Int], blob: Int, k
   prove every a in 0..next.size {
     every b in 0..next.size {
       if pattern.tile.are_adjacent(a, b) and next[a] != next[b] {
-        band_of_blob(pattern, next[a]) != band_of_blob(pattern, next[b])
+        paint_of_blob(pattern, next[a]) != paint_of_blob(pattern, next[b])
       }
     }
   } by {
@@ -76,7 +76,7 @@ pub proof fn large_blobs_keep_their_color(
     area_of(pattern.blob_at, pattern.blob_at[pixel]) >= min_area
 
   spec blob_at = after(pattern, merges)
-  claim band_of_blob(pattern, blob_at[pixel]) == band_of_blob(pattern, pattern.blob_at[pixel])
+  claim paint_of_blob(pattern, blob_at[pixel]) == paint_of_blob(pattern, pattern.blob_at[pixel])
   claim area_of(blob_at, blob_at[pixel]) >= area_of(pattern.blob_at, pattern.blob_at[pixel])
 
   if merges.size > 0 {
