@@ -4,7 +4,8 @@ import ./merge_rules
 import ./palette { Paint }
 import ./pattern { BlobNumber, Pattern }
 import ./regions {
-  area_of, joined, joining_adds_areas, joining_passes_on_borders, pixels_make_blobs_touch, touch,
+  area_of, absorbed, absorbing_adds_areas, absorbing_passes_on_borders, pixels_make_blobs_touch,
+  touch,
 }
 
 pub data Node {
@@ -204,7 +205,7 @@ fn BlobGraph.absorb(edit self, keeper: Id<Node>, gone: Id<Node>) {
   claim @nodes.size() == (old self).nodes.size() - 1
   claim @pattern == old @pattern and @ids == old @ids
   claim @blob_at
-    == joined(old @blob_at, (old self).nodes.at(keeper).number, (old self).nodes.at(gone).number)
+    == absorbed(old @blob_at, (old self).nodes.at(keeper).number, (old self).nodes.at(gone).number)
   claim every id: Id<Node> { @nodes.has(id) == (id != gone and (old self).nodes.has(id)) }
   claim every id: Id<Node> {
     if @nodes.has(id) {
@@ -232,7 +233,7 @@ fn BlobGraph.absorb(edit self, keeper: Id<Node>, gone: Id<Node>) {
   spec lost = @nodes.at(gone).number
 
   // The two areas add up to a count of pixels, so their sum can't overflow.
-  proof joining_adds_areas(@blob_at, kept, lost, kept)
+  proof absorbing_adds_areas(@blob_at, kept, lost, kept)
 
   neighbours = @borders.rights_of(gone)
   for at, neighbour in neighbours {
@@ -255,7 +256,7 @@ fn BlobGraph.absorb(edit self, keeper: Id<Node>, gone: Id<Node>) {
   node = @nodes.remove(gone) else panic("the blob is in the graph")
   @nodes.at(keeper).area += node.area
   @nodes.at(keeper).parts.extend(node.parts)
-  @blob_at = proof_only(joined(@blob_at, kept, lost))
+  @blob_at = proof_only(absorbed(@blob_at, kept, lost))
 
   prove every id: Id<Node> {
     if @nodes.has(id) {
@@ -271,7 +272,7 @@ fn BlobGraph.absorb(edit self, keeper: Id<Node>, gone: Id<Node>) {
       }
     }
   } by {
-    joining_passes_on_borders(
+    absorbing_passes_on_borders(
       @pattern.tile,
       before.blob_at,
       kept,
@@ -291,7 +292,7 @@ pub spec fn BlobGraph.touching_blobs_differ(self) -> Bool {
 }
 
 // Merges a blob into its largest neighbour, and returns that neighbour. The blob's other neighbours
-// of that color would then touch it, so they join it too.
+// of that color would then touch it, so it absorbs them too.
 pub fn BlobGraph.merge(edit self, blob: Id<Node>) -> Id<Node> {
   spec before = old self
   proved require @nodes.has(blob) and @nodes.size() > 1

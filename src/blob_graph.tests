@@ -42,7 +42,7 @@ test "a blob that fills the tile has no neighbour" {
   expect largest_neighbour_in("11 11", 0) is none
 }
 
-test "a merge joins the blobs of one color that it brings together" {
+test "a merge unites the blobs of one color that it brings together" {
   var graph = BlobGraph(sketch("010023 010023 010023 010023 010023 010023"))
   keeper = graph.merge(graph.id_of(1))
   expect graph.nodes.at(keeper) == Node { number: 2, paint: 0, area: 24, parts: [2, 0, 1] }

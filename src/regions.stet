@@ -15,7 +15,7 @@ pub spec fn touch(tile: Tile, blob_at: [Int], a: Int, b: Int) -> Bool {
 }
 
 // Gives all the pixels of `gone` to `keeper`.
-pub spec fn joined(blob_at: [Int], keeper: Int, gone: Int) -> [Int] {
+pub spec fn absorbed(blob_at: [Int], keeper: Int, gone: Int) -> [Int] {
   blob_at.map(number => if number == gone { keeper } else { number })
 }
 
@@ -45,14 +45,14 @@ pub spec fn are_connected(tile: Tile, blob_at: [Int]) -> Bool {
   }
 }
 
-pub proof fn joining_adds_areas(blob_at: [Int], keeper: Int, gone: Int, blob: Int) {
+pub proof fn absorbing_adds_areas(blob_at: [Int], keeper: Int, gone: Int, blob: Int) {
   require keeper != gone, blob != gone
 
-  claim area_of(joined(blob_at, keeper, gone), blob)
+  claim area_of(absorbed(blob_at, keeper, gone), blob)
     == area_of(blob_at, blob) + if blob == keeper { area_of(blob_at, gone) } else { 0 }
 }
 
-pub proof fn joining_passes_on_borders(
+pub proof fn absorbing_passes_on_borders(
   tile: Tile,
   blob_at: [Int],
   keeper: Int,
@@ -62,7 +62,7 @@ pub proof fn joining_passes_on_borders(
 ) {
   require keeper != gone, a != gone, b != gone
 
-  claim touch(tile, joined(blob_at, keeper, gone), a, b)
+  claim touch(tile, absorbed(blob_at, keeper, gone), a, b)
     == (a != b
       and (touch(tile, blob_at, a, b)
         or (a == keeper and touch(tile, blob_at, gone, b))
