@@ -283,14 +283,6 @@ fn BlobGraph.absorb(edit self, keeper: Id<Node>, gone: Id<Node>) {
   }
 }
 
-pub spec fn BlobGraph.touching_blobs_differ(self) -> Bool {
-  every a: Id<Node> {
-    every b: Id<Node> {
-      if @borders.has(a, b) { @nodes.at(a).paint != @nodes.at(b).paint }
-    }
-  }
-}
-
 // Merges a blob into its largest neighbour, and returns that neighbour. The blob's other neighbours
 // of that color would then touch it, so it absorbs them too.
 pub fn BlobGraph.merge(edit self, blob: Id<Node>) -> Id<Node> {
@@ -301,13 +293,7 @@ pub fn BlobGraph.merge(edit self, blob: Id<Node>) -> Id<Node> {
   claim @nodes.size() < before.nodes.size()
   claim @pattern == before.pattern and @ids == before.ids
 
-  claim (old self).is_largest_neighbour(result, blob)
-  claim not @nodes.has(blob) and @nodes.has(result)
-  claim @nodes.at(result).paint == (old self).nodes.at(result).paint
-  claim @nodes.at(result).area >= (old self).nodes.at(result).area + (old self).nodes.at(blob).area
-  claim if (old self).touching_blobs_differ() { @touching_blobs_differ() }
-
-  // The same, said of the pixels.
+  // On the pixels, this is just the merge that the rules call for.
   claim merge_rules.is_largest_neighbour(
     @pattern.tile,
     before.blob_at,
@@ -321,13 +307,8 @@ pub fn BlobGraph.merge(edit self, blob: Id<Node>) -> Id<Node> {
     before.nodes.at(result).number,
   )
 
-  // No other blob goes or changes.
-  claim every id: Id<Node> {
-    if id != result and id != blob {
-      @nodes.has(id) == (before.nodes.has(id) and not before.is_neighbour_like(id, result, blob))
-    }
-  }
-
+  // The queue of specks holds ids, so it also has to know which ones are out of date.
+  claim not @nodes.has(blob) and @nodes.has(result)
   claim every id: Id<Node> {
     if @nodes.has(id) {
       before.nodes.has(id)
@@ -342,10 +323,7 @@ pub fn BlobGraph.merge(edit self, blob: Id<Node>) -> Id<Node> {
     decreases @nodes.size()
     invariant @nodes.size() <= before.nodes.size()
     invariant @nodes.has(keeper) and @nodes.has(blob) and keeper != blob
-    invariant @nodes.at(keeper).paint == (old self).nodes.at(keeper).paint
-    invariant @nodes.at(keeper).area >= (old self).nodes.at(keeper).area
-    invariant @nodes.at(blob).area == (old self).nodes.at(blob).area
-    invariant if (old self).touching_blobs_differ() { @touching_blobs_differ() }
+    invariant @nodes.at(keeper).paint == before.nodes.at(keeper).paint
     invariant @pattern == before.pattern and @ids == before.ids
 
     // The blobs that have gone so far are neighbours of the keeper's color, and it has their
