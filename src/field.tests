@@ -1,8 +1,9 @@
-import ./bands { Band, Weights }
+import ./bands { Band }
 import ./palette { Palette }
 import ./pattern { Pattern }
 import ./specks
 import ./tile { Tile }
+import ./weights { Weights }
 
 test "the field repeats with the tile, so there's no seam" (seed: u64, across: u8, down: u8) {
   layers = Layers.new(Extent.square(256), Extent.square(256), seed)

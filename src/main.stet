@@ -3,7 +3,7 @@
 // Makes a tile of four-color camouflage, writes it as SVG, and prints a report on standard error.
 import cli
 import io
-import ./bands { Weights }
+import ./bands
 import ./extent { Extent }
 import ./field
 import ./merge_rules { is_merged_from }
@@ -15,6 +15,7 @@ import ./report
 import ./specks
 import ./svg
 import ./tile { Repeat, Tile }
+import ./weights { Weights }
 
 // Viewers differ in what they'll open, so one simple limit stands for them all.
 const large_file_bytes = 10_000_000

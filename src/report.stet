@@ -2,9 +2,9 @@
 import big { Nat }
 import colors { Color }
 import decimal
-import ./bands { Weights }
 import ./palette { Palette }
 import ./pattern { Pattern }
+import ./weights { Weights }
 
 // Returns the nearest whole number of thousandths. An exact half goes up.
 fn thousandths(part: Nat, whole: Nat) -> Nat {
