@@ -3,7 +3,7 @@
 // Makes a tile of four-color camouflage, writes it as SVG, and prints a report on standard error.
 import cli
 import io
-import ./bands
+import ./bands { Band }
 import ./extent { Extent }
 import ./field
 import ./merge_rules { is_merged_from }
@@ -44,6 +44,26 @@ Options is cli.Cli {
   out as "-o --out FILE"
 }
 
+fn main() -> u8 {
+  options = cli.read<Options>("camo") catch e { return cli.report(e) }
+  tile = Tile { size: options.size, repeat: options.repeat }
+  scale = options.scale else default_scale(options.size)
+  min_area = options.min_area else default_min_area(options.size, scale)
+  pattern = design(tile, scale, options.seed, options.weights, options.colors, min_area)
+
+  picture = svg.draw(pattern, options.colors, options.pixel_size)
+  io.save_or_print(options.out?.path(), add => add(picture)) catch e {
+    return io.report(1, "camo: couldn't write the picture: {e}")
+  }
+
+  if picture.size > large_file_bytes {
+    io.print_error("warning: the file is over 10 MB, and some viewers may refuse it")
+  }
+
+  io.print_error(report.describe(pattern, options.colors, options.weights))
+  0
+}
+
 fn default_scale(size: Extent) -> Extent {
   claim result.width == result.height == min(size.width, size.height)
 
@@ -71,7 +91,7 @@ fn design(
   claim every blob in result.blobs { blob.area >= min_area or blob.area == tile.area() }
   claim is_merged_from(
     result,
-    Pattern(tile, colors.paints_of(bands.cut(field.generate(tile.size, scale, seed), weights))),
+    Pattern(tile, colors.paints_of(bands_of_noise(tile.size, scale, seed, weights))),
     min_area,
   )
   claim touching_blobs_differ_in_color(result, colors)
@@ -87,74 +107,66 @@ fn design(
   pattern
 }
 
-fn main() -> u8 {
-  // What's drawn has the sizes, the edges, the colors and the minimum area that were asked for.
-  claim before svg.draw(drawn, colors, pixel_size) {
-    any cli.read<Options>(_, _, _, _, _) returned asked {
-      scale = asked.scale else default_scale(asked.size)
-      least = asked.min_area else default_min_area(asked.size, scale)
-      drawn.tile == Tile { size: asked.size, repeat: asked.repeat }
-        and pixel_size == asked.pixel_size
-        and colors == asked.colors
-        and every blob in drawn.blobs { blob.area >= min(least, drawn.tile.area()) }
+// The rest of this file is what's proved of every run. The spec functions say what the options ask
+// for, and are kept apart from the code above so that one slip can't change both.
+
+// What's drawn has the sizes, the edges, the colors and the minimum area that were asked for.
+claim before svg.draw(drawn, colors, pixel_size) {
+  any cli.read<Options>(_, _, _, _, _) returned asked {
+    drawn.tile == asked_tile(asked)
+      and pixel_size == asked.pixel_size
+      and colors == asked.colors
+      and every blob in drawn.blobs { blob.area >= min(asked_min_area(asked), drawn.tile.area()) }
+  }
+}
+
+// It's the design for the scale, seed, weights and colors, merged to that minimum and no further.
+claim before svg.draw(drawn, _, _) {
+  any cli.read<Options>(_, _, _, _, _) returned asked {
+    unmerged = Pattern(asked_tile(asked), asked.colors.paints_of(asked_bands(asked)))
+    is_merged_from(drawn, unmerged, asked_min_area(asked))
+  }
+}
+
+// However the colors repeat, two blobs that touch are never painted alike.
+claim before svg.draw(drawn, colors, _) { touching_blobs_differ_in_color(drawn, colors) }
+
+// With no minimum, each pixel has the color that was named for its band.
+claim before svg.draw(drawn, colors, _) {
+  any cli.read<Options>(_, _, _, _, _) returned asked {
+    asked.min_area != 0 or every pixel, band in asked_bands(asked) {
+      color_at(drawn, colors, pixel) == asked.colors.of_band[band]
     }
   }
+}
 
-  // It's the design for the scale, seed, weights and colors, merged to that minimum and no further.
-  claim before svg.draw(drawn, _, _) {
-    any cli.read<Options>(_, _, _, _, _) returned asked {
-      tile = Tile { size: asked.size, repeat: asked.repeat }
-      scale = asked.scale else default_scale(asked.size)
-      heights = field.generate(asked.size, scale, asked.seed)
-      unmerged = Pattern(tile, asked.colors.paints_of(bands.cut(heights, asked.weights)))
-      is_merged_from(drawn, unmerged, asked.min_area else default_min_area(asked.size, scale))
+// The report is about the pattern that was drawn.
+claim before report.describe(described, colors, _) { svg.draw(described, colors, _) returned _ }
+
+// A picture of over 10 MB gets a warning before its report, and no other picture does.
+claim before report.describe(_, _, _) {
+  any svg.draw(_, _, _) returned picture {
+    warning = "warning: the file is over 10 MB, and some viewers may refuse it"
+    if picture.size > 10_000_000 {
+      io.print_error(warning) called
+    } else {
+      io.print_error never called
     }
   }
+}
 
-  // However the colors repeat, two blobs that touch are never painted alike.
-  claim before svg.draw(drawn, colors, _) { touching_blobs_differ_in_color(drawn, colors) }
+spec fn asked_tile(asked: Options) -> Tile { Tile { size: asked.size, repeat: asked.repeat } }
 
-  // With no minimum, each pixel has the color that was named for its band.
-  claim before svg.draw(drawn, colors, _) {
-    any cli.read<Options>(_, _, _, _, _) returned asked {
-      scale = asked.scale else default_scale(asked.size)
-      band_at = bands.cut(field.generate(asked.size, scale, asked.seed), asked.weights)
-      asked.min_area != 0 or every pixel, band in band_at {
-        color_at(drawn, colors, pixel) == asked.colors.of_band[band]
-      }
-    }
-  }
+spec fn asked_scale(asked: Options) -> Extent { asked.scale else default_scale(asked.size) }
 
-  // The report is about the pattern that was drawn.
-  claim before report.describe(described, colors, _) { svg.draw(described, colors, _) returned _ }
+spec fn asked_min_area(asked: Options) -> Int {
+  asked.min_area else default_min_area(asked.size, asked_scale(asked))
+}
 
-  // A picture of over 10 MB gets a warning before its report, and no other picture does.
-  claim before report.describe(_, _, _) {
-    any svg.draw(_, _, _) returned picture {
-      warning = "warning: the file is over 10 MB, and some viewers may refuse it"
-      if picture.size > 10_000_000 {
-        io.print_error(warning) called
-      } else {
-        io.print_error never called
-      }
-    }
-  }
+spec fn asked_bands(asked: Options) -> List<Band> {
+  bands_of_noise(asked.size, asked_scale(asked), asked.seed, asked.weights)
+}
 
-  options = cli.read<Options>("camo") catch e { return cli.report(e) }
-  tile = Tile { size: options.size, repeat: options.repeat }
-  scale = options.scale else default_scale(options.size)
-  min_area = options.min_area else default_min_area(options.size, scale)
-  pattern = design(tile, scale, options.seed, options.weights, options.colors, min_area)
-
-  picture = svg.draw(pattern, options.colors, options.pixel_size)
-  io.save_or_print(options.out?.path(), add => add(picture)) catch e {
-    return io.report(1, "camo: couldn't write the picture: {e}")
-  }
-
-  if picture.size > large_file_bytes {
-    io.print_error("warning: the file is over 10 MB, and some viewers may refuse it")
-  }
-
-  io.print_error(report.describe(pattern, options.colors, options.weights))
-  0
+spec fn bands_of_noise(size: Extent, scale: Extent, seed: u64, weights: Weights) -> List<Band> {
+  bands.cut(field.generate(size, scale, seed), weights)
 }
