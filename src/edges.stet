@@ -1,10 +1,8 @@
 // Follows the edges of each blob, along the sides of its pixels.
 import ./extent { Side }
+import ./geometry { Corner, Offset, Pixel }
 import ./pattern { BlobNumber, Pattern }
 import ./tile { Tile }
-
-// `y` grows downward.
-pub data Point { x: Int, y: Int }
 
 // The corner is the one where an edge with this heading starts, on the pixel that's to its right.
 pub table Heading | dx: Int | dy: Int | corner_x: Int | corner_y: Int {
@@ -20,20 +18,20 @@ fn Heading.turned_left(self) -> Heading { Heading.all[(Int(self) + 3) % 4] }
 
 fn Heading.bit(self) -> u8 { u8(1) << Int(self) }
 
-fn Point.moved(self, heading: Heading) -> Point { Point { x: @x + heading.dx, y: @y + heading.dy } }
+fn Heading.step(self) -> Offset { Offset { x: @dx, y: @dy } }
 
 // One side of a pixel, taken clockwise.
-pub data Edge { pixel: Point, heading: Heading }
+pub data Edge { pixel: Pixel, heading: Heading }
 
-pub fn Edge.start(self) -> Point {
-  Point { x: @pixel.x + @heading.corner_x, y: @pixel.y + @heading.corner_y }
+pub fn Edge.start(self) -> Corner {
+  @pixel.plus(Offset { x: @heading.corner_x, y: @heading.corner_y }).top_left()
 }
 
 // A run of edges, with its blob on the right. So it goes counterclockwise around a hole. It carries
 // on into other copies of the tile, and ends where it started, or at that place in another copy.
 pub data Ring {
   edges: List<Edge>,
-  lap: Point,  // How far its end is from its start.
+  lap: Offset,  // How far its end is from its start.
 }
 
 // Returns the edge that's this many after the first, going around as often as that takes.
@@ -42,12 +40,12 @@ pub fn Ring.edge(self, index: Int) -> Edge {
 
   laps = index.floor_div(@edges.size)
   edge = @edges[index.floor_mod(@edges.size)]
-  Edge { ..edge, pixel: Point { x: edge.pixel.x + laps * @lap.x, y: edge.pixel.y + laps * @lap.y } }
+  Edge { ..edge, pixel: edge.pixel.plus(@lap.times(laps)) }
 }
 
 // Returns the number of the tile's pixel that shows here, when copies are laid as its repeat says.
 // Returns none beyond an edge that doesn't repeat, since the picture ends there.
-fn pixel_number(tile: Tile, pixel: Point) -> Size? {
+fn pixel_number(tile: Tile, pixel: Pixel) -> Size? {
   x = try wrapped(pixel.x, tile.size.width, tile.repeat.wraps_across)
   y = try wrapped(pixel.y, tile.size.height, tile.repeat.wraps_down)
   tile.pixel_at(x, y)
@@ -57,19 +55,19 @@ fn wrapped(position: Int, side: Side, wraps: Bool) -> Int? {
   if 0 <= position < side { position } else if wraps { position.floor_mod(side) } else { none }
 }
 
-pub fn blob_at(pattern: Pattern, pixel: Point) -> BlobNumber? {
+pub fn blob_at(pattern: Pattern, pixel: Pixel) -> BlobNumber? {
   pattern.blob_at[try pixel_number(pattern.tile, pixel)]
 }
 
 fn next_edge(pattern: Pattern, blob: BlobNumber, edge: Edge) -> Edge {
-  ahead = edge.pixel.moved(edge.heading)
+  ahead = edge.pixel.plus(edge.heading.step())
   if blob_at(pattern, ahead) != blob {
     return Edge { ..edge, heading: edge.heading.turned_right() }
   }
 
   left = edge.heading.turned_left()
-  if blob_at(pattern, ahead.moved(left)) == blob {
-    Edge { pixel: ahead.moved(left), heading: left }
+  if blob_at(pattern, ahead.plus(left.step())) == blob {
+    Edge { pixel: ahead.plus(left.step()), heading: left }
   } else {
     Edge { ..edge, pixel: ahead }
   }
@@ -82,8 +80,7 @@ fn ring_from(pattern: Pattern, blob: BlobNumber, first: Edge) -> Ring {
     edges.push(edge)
     edge = next_edge(pattern, blob, edge)
     if edge.heading == first.heading and pixel_number(pattern.tile, edge.pixel) == start {
-      lap = Point { x: edge.pixel.x - first.pixel.x, y: edge.pixel.y - first.pixel.y }
-      return Ring { edges, lap }
+      return Ring { edges, lap: edge.pixel.minus(first.pixel) }
     }
   }
 }
@@ -94,9 +91,9 @@ pub fn trace_rings(pattern: Pattern) -> List<List<Ring>> {
   var rings = List.filled(pattern.blobs.size, List<Ring>())
   var traced_sides = List.filled(tile.area(), u8(0))
   for index, blob in pattern.blob_at {
-    pixel = Point { x: index % tile.size.width, y: index / tile.size.width }
+    pixel = Pixel { x: index % tile.size.width, y: index / tile.size.width }
     for heading in Heading.all {
-      is_inner_side = blob_at(pattern, pixel.moved(heading.turned_left())) == blob
+      is_inner_side = blob_at(pattern, pixel.plus(heading.turned_left().step())) == blob
       if is_inner_side or (traced_sides[index] & heading.bit()) != 0 { continue }
 
       ring = ring_from(pattern, blob, Edge { pixel, heading })

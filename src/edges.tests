@@ -4,6 +4,10 @@ fn corners(ring: Ring) -> Text {
   ring.edges.map(edge => "{edge.start().x},{edge.start().y}").join(" ")
 }
 
+fn Edge.end(self) -> Corner {
+  Corner { x: @start().x + @heading.dx, y: @start().y + @heading.dy }
+}
+
 test "a ring goes clockwise around a blob, and the other way around a hole" {
   rings = trace_rings(sketch("000 010 000", :neither))
   expect rings[1].map(corners) == ["1,1 2,1 2,2 1,2"]
@@ -16,7 +20,7 @@ test "a ring carries on across a join" {
 
 test "a ring that goes around the tile ends in the next copy" {
   rings = trace_rings(sketch("000 111", :across))[1]
-  expect rings.map(ring => ring.lap) == [Point { x: 3, y: 0 }, Point { x: -3, y: 0 }]
+  expect rings.map(ring => ring.lap) == [Offset { x: 3, y: 0 }, Offset { x: -3, y: 0 }]
   expect [-1, 0, 3, 7].map(index => rings[0].edge(index).start().x) == [-1, 0, 3, 7]
 }
 
@@ -26,12 +30,12 @@ test "a blob's rings are unbroken, and have each side of its border once" (scatt
   for number, rings in trace_rings(pattern) {
     for ring in rings {
       for i, edge in ring.edges {
-        expect edge.start().moved(edge.heading) == ring.edge(i + 1).start()
+        expect edge.end() == ring.edge(i + 1).start()
 
         (x, y) = (edge.pixel.x.floor_mod(scatter.width), edge.pixel.y.floor_mod(scatter.height))
         side = (y * scatter.width + x, Int(edge.heading))
         expect pattern.blob_at[side.0] == number and not sides.has(side)
-        expect blob_at(pattern, edge.pixel.moved(edge.heading.turned_left())) != number
+        expect blob_at(pattern, edge.pixel.plus(edge.heading.turned_left().step())) != number
         sides.add(side)
       }
     }
@@ -51,7 +55,7 @@ test "with no joins, a blob's rings are closed, and enclose its area" (scatter: 
     var area = 0
     for ring in rings {
       for i, edge in ring.edges {
-        expect edge.start().moved(edge.heading) == ring.edges[(i + 1) % ring.edges.size].start()
+        expect edge.end() == ring.edges[(i + 1) % ring.edges.size].start()
         area += edge.start().x * edge.heading.dy
       }
     }

@@ -1,13 +1,7 @@
 // Cuts outlines at the joins, which are where copies of the tile meet, and moves each piece back
 // into the tile.
-import ./edges { Point }
+import ./geometry { Line, Point, Polygon }
 import ./tile { Repeat }
-
-// The corners of a closed shape, with its blob on the right.
-pub type Polygon = List<Point>
-
-// A line through these points, with its blob on the right.
-pub type Line = List<Point>
 
 // The tile's rectangle, in the units of the outlines.
 pub data Frame { width: Int, height: Int, repeat: Repeat }
@@ -26,16 +20,14 @@ fn Frame.is_clear_of_joins(self, point: Point) -> Bool {
     and (0 < point.y < @height or not @repeat.wraps_down)
 }
 
-fn transposed(point: Point) -> Point { Point { x: point.y, y: point.x } }
-
 // Returns where a step crosses an upright join. It's no wider than the tile, so it can't cross two.
 // Halves round the same way whatever the direction or the copy, so the pieces meet exactly.
 fn crossing(a: Point, b: Point, width: Int) -> Point? {
   x = (min(a.x, b.x).floor_div(width) + 1) * width
   if x >= max(a.x, b.x) { return none }
 
-  (dx, dy) = (b.x - a.x, b.y - a.y)
-  Point { x, y: a.y + (2 * dy * (x - a.x) + dx).floor_div(2 * dx) }
+  step = b.minus(a)
+  Point { x, y: a.y + (2 * step.y * (x - a.x) + step.x).floor_div(2 * step.x) }
 }
 
 // Adds a point wherever the line crosses a join.
@@ -45,11 +37,11 @@ fn Frame.with_crossings(self, line: Line) -> Line {
     (a, b) = (line[i - 1], line[i])
     first_new = points.size
     if crossing(a, b, @width) is some(point) { points.push(point) }
-    if crossing(transposed(a), transposed(b), @height) is some(point) {
-      points.push(transposed(point))
+    if crossing(a.transposed(), b.transposed(), @height) is some(point) {
+      points.push(point.transposed())
     }
 
-    points[first_new..].sort_by(point => (point.x - a.x).abs() + (point.y - a.y).abs())
+    points[first_new..].sort_by(point => point.minus(a).grid_length())
     points.push(b)
   }
 
@@ -70,7 +62,8 @@ fn Frame.moved_inside(self, a: Point, b: Point) -> (Point, Point)? {
     if a.y == b.y == top { return none }
   }
 
-  (Point { x: a.x - left, y: a.y - top }, Point { x: b.x - left, y: b.y - top })
+  origin = Point { x: left, y: top }
+  (a.minus(origin), b.minus(origin))
 }
 
 // Returns the outline's pieces, in the tile. Each goes from a join to a join, unless it's closed.

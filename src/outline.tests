@@ -84,9 +84,9 @@ test "the outlines cover the tile, with no gap and no overlap" (scatter: Scatter
 
 // Lays copies of the tile around it, as its repeat says, on one sheet that has no joins. Returns
 // the sheet, and where the tile is on it, in pixels. Its margin is wider than any small island.
-fn laid_on_a_sheet(pattern: Pattern) -> (Pattern, Point) {
+fn laid_on_a_sheet(pattern: Pattern) -> (Pattern, Offset) {
   (size, repeat) = (pattern.tile.size, pattern.tile.repeat)
-  margin = Point { x: 20 * Int(repeat is :both | :across), y: 20 * Int(repeat is :both | :down) }
+  margin = Offset { x: 20 * Int(repeat is :both | :across), y: 20 * Int(repeat is :both | :down) }
   sheet = Extent { width: size.width + 2 * margin.x, height: size.height + 2 * margin.y }
   paint_at = paints_of(pattern)
   copies = List.filled_by(sheet.area(), pixel => {
@@ -100,7 +100,7 @@ fn laid_on_a_sheet(pattern: Pattern) -> (Pattern, Point) {
 
 // Returns the sides of each paint's outlines that come near a tile of this size at `origin`,
 // measured from there.
-fn sides_by_paint(pattern: Pattern, origin: Point, size: Extent) -> List<List<(Point, Point)>> {
+fn sides_by_paint(pattern: Pattern, origin: Offset, size: Extent) -> List<List<(Point, Point)>> {
   var sides = List.filled(4, List<(Point, Point)>())
   for number, polygons in outlines(pattern) {
     for polygon in polygons {
@@ -142,7 +142,7 @@ test "the same pixels get the same outline, wherever the join falls" (
   size = pattern.tile.size
   (sheet, origin) = laid_on_a_sheet(pattern)
   on_sheet = sides_by_paint(sheet, origin, size)
-  for paint, in_tile in sides_by_paint(pattern, Point { x: 0, y: 0 }, size) {
+  for paint, in_tile in sides_by_paint(pattern, Offset { x: 0, y: 0 }, size) {
     expect_to_follow(in_tile, on_sheet[paint], size)
     expect_to_follow(on_sheet[paint], in_tile, size)
   }

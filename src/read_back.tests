@@ -1,7 +1,7 @@
 // Reads a picture back for tests, from its text down to its pixels. It shares no code with the
 // program, and expects a tag on each line.
-import ./edges { Point }
 import ./extent { Extent }
+import ./geometry { Point }
 import ./palette { Paint }
 
 pub fn attribute(tag: Str, name: Str) -> Str? { (try tag.cut_text(" {name}=\"").1).cut('"').0 }

@@ -4,8 +4,8 @@
 // that's filled in is numbers, hex digits and units.
 import crc
 import ./extent { Side }
-import ./joins { Polygon }
-import ./outline { units_per_pixel }
+import ./geometry { Polygon, units_per_pixel }
+import ./outline
 import ./palette { Palette }
 import ./pattern { Pattern }
 import ./pixel_size { PixelSize }
@@ -16,7 +16,8 @@ fn path_data(polygons: [Polygon]) -> Text {
     data.add("M{polygon[0].x} {polygon[0].y}l")
     for i in 1..polygon.size {
       if i > 1 { data.push(' ') }
-      data.add("{polygon[i].x - polygon[i - 1].x} {polygon[i].y - polygon[i - 1].y}")
+      step = polygon[i].minus(polygon[i - 1])
+      data.add("{step.x} {step.y}")
     }
 
     data.push('z')

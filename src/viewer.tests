@@ -1,7 +1,7 @@
 // A small SVG viewer for tests, which paints fills and strokes in the order that a real one does.
 // It expects a tag on each line, and panics at one that it doesn't know.
-import ./edges { Point }
 import ./extent { Extent }
+import ./geometry { Point }
 import ./read_back { attribute, distance_to_side, pixel_center, polygons_of, winding_number }
 
 // A fill, or a stroke that reaches this far to each side of the outline.
