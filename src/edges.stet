@@ -1,6 +1,6 @@
 // Follows the edges of each blob, along the sides of its pixels.
 import ./extent { Side }
-import ./geometry { Corner, Offset, Pixel }
+import ./geometry { PixelCorner, Offset, Pixel }
 import ./pattern { BlobNumber, Pattern }
 import ./tile { Tile }
 
@@ -23,7 +23,7 @@ fn Heading.step(self) -> Offset { Offset { x: @dx, y: @dy } }
 // One side of a pixel, taken clockwise.
 pub data Edge { pixel: Pixel, heading: Heading }
 
-pub fn Edge.start(self) -> Corner {
+pub fn Edge.start(self) -> PixelCorner {
   @pixel.plus(Offset { x: @heading.corner_x, y: @heading.corner_y }).top_left()
 }
 

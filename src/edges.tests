@@ -4,8 +4,8 @@ fn corners(ring: Ring) -> Text {
   ring.edges.map(edge => "{edge.start().x},{edge.start().y}").join(" ")
 }
 
-fn Edge.end(self) -> Corner {
-  Corner { x: @start().x + @heading.dx, y: @start().y + @heading.dy }
+fn Edge.end(self) -> PixelCorner {
+  PixelCorner { x: @start().x + @heading.dx, y: @start().y + @heading.dy }
 }
 
 test "a ring goes clockwise around a blob, and the other way around a hole" {

@@ -6,7 +6,7 @@ import ./tile { Repeat }
 // The tile's rectangle, in the units of the outlines.
 pub data Frame { width: Int, height: Int, repeat: Repeat }
 
-fn Frame.corners(self) -> Polygon {
+fn Frame.corners(self) -> List<Point> {
   [
     Point { x: 0, y: 0 },
     Point { x: @width, y: 0 },
@@ -30,11 +30,11 @@ fn crossing(a: Point, b: Point, width: Int) -> Point? {
   Point { x, y: a.y + (2 * step.y * (x - a.x) + step.x).floor_div(2 * step.x) }
 }
 
-// Adds a point wherever the line crosses a join.
-fn Frame.with_crossings(self, line: Line) -> Line {
-  var points: Line = [line[0]]
-  for i in 1..line.size {
-    (a, b) = (line[i - 1], line[i])
+// Returns the line's points, with another wherever it crosses a join.
+fn Frame.with_crossings(self, line: Line) -> List<Point> {
+  var points: List<Point> = [line.start()]
+  for i in 1..line.points.size {
+    (a, b) = (line.points[i - 1], line.points[i])
     first_new = points.size
     if crossing(a, b, @width) is some(point) { points.push(point) }
     if crossing(a.transposed(), b.transposed(), @height) is some(point) {
@@ -68,20 +68,20 @@ fn Frame.moved_inside(self, a: Point, b: Point) -> (Point, Point)? {
 
 // Returns the outline's pieces, in the tile. Each goes from a join to a join, unless it's closed.
 fn Frame.pieces_of(self, take outline: Line) -> List<Line> {
-  if outline.all(point => @is_clear_of_joins(point)) { return [outline] }
+  if outline.points.all(point => @is_clear_of_joins(point)) { return [outline] }
 
   points = @with_crossings(outline)
   var pieces = List<Line>()
   for i in 1..points.size {
     (a, b) = @moved_inside(points[i - 1], points[i]) else continue
-    if pieces.last()?.last() != a { pieces.push([a]) }
-    pieces[pieces.size - 1].push(b)
+    if pieces.last()?.end() != a { pieces.push(Line { points: [a] }) }
+    pieces[pieces.size - 1].points.push(b)
   }
 
   // The outline may have started partway along a piece.
-  if pieces.size > 1 and pieces.last()?.last() == pieces[0][0] {
+  if pieces.size > 1 and pieces.last()?.end() == pieces[0].start() {
     first = pieces.remove(0)
-    pieces[pieces.size - 1].extend(first[1..])
+    pieces[pieces.size - 1].points.extend(first.points[1..])
   }
 
   pieces
@@ -107,45 +107,30 @@ fn Frame.distance_between(self, from: Point, to: Point) -> Int {
   (@distance_around(to) - @distance_around(from)).floor_mod(2 * (@width + @height))
 }
 
-fn from_top_left(polygon: Polygon) -> Polygon {
-  first = polygon.find_min_by(point => (point.y, point.x)) else panic("a polygon has corners")
-  polygon[first..] + polygon[..first]
-}
-
 // Where a piece ends, its blob goes on clockwise along the frame, until another piece starts.
 fn Frame.close_up(self, take pieces: List<Line>) -> List<Polygon> {
-  pieces.sort_by(piece => @distance_around(piece[0]))
+  pieces.sort_by(piece => @distance_around(piece.start()))
   var polygons = List<Polygon>(), is_used = List.filled(pieces.size, false)
   for first in 0..pieces.size {
     if is_used[first] { continue }
 
-    var polygon = Polygon(), at = first
+    var corners = List<Point>(), at = first
     while not is_used[at] {
       is_used[at] = true
-      polygon.extend(pieces[at])
-      end = polygon[polygon.size - 1]
-      passed = pieces.partition_point(piece => @distance_around(piece[0]) < @distance_around(end))
+      corners.extend(pieces[at].points)
+      end = pieces[at].end()
+      passed =
+        pieces.partition_point(piece => @distance_around(piece.start()) < @distance_around(end))
       at = passed % pieces.size
-      polygon.append(@corners_between(end, pieces[at][0]))
+      corners.append(@corners_between(end, pieces[at].start()))
     }
 
-    polygons.push(from_top_left(polygon))
+    // The piece that comes first depends on which edges repeat. Starting at a fixed corner keeps a
+    // shape that the joins don't change, such as a plain rectangle, from being written another way.
+    polygons.push(Polygon { corners }.from_top_left())
   }
 
   polygons
-}
-
-// A hole goes counterclockwise, so its area counts as negative.
-fn encloses_any_area(polygons: [Polygon]) -> Bool {
-  var twice_the_area = 0
-  for polygon in polygons {
-    for i, a in polygon {
-      b = polygon[(i + 1) % polygon.size]
-      twice_the_area += (a.x + b.x) * (b.y - a.y)
-    }
-  }
-
-  twice_the_area > 0
 }
 
 // Returns the polygons that one blob covers in the tile. Each of its outlines ends where it
@@ -154,19 +139,15 @@ pub fn Frame.cut(self, take outlines: List<Line>) -> List<Polygon> {
   var polygons = List<Polygon>(), open_pieces = List<Line>()
   for outline in take outlines {
     for piece in take @pieces_of(outline) {
-      if piece.first() == piece.last() {
-        polygons.push(piece[..piece.size - 1])
-      } else {
-        open_pieces.push(piece)
-      }
+      if piece.is_closed() { polygons.push(piece.as_polygon()) } else { open_pieces.push(piece) }
     }
   }
 
   if not open_pieces.is_empty() {
     polygons.append(@close_up(open_pieces))
-  } else if not encloses_any_area(polygons) {
+  } else if polygons.sum(polygon => polygon.twice_the_area()) <= 0 {
     // The blob has only holes, so it lies all around the frame.
-    polygons.insert(0, @corners())
+    polygons.insert(0, Polygon { corners: @corners() })
   }
 
   polygons

@@ -1,3 +1,5 @@
+import ./read_back { as_text }
+
 const frame = Frame { width: 30, height: 20, repeat: :both }
 
 // Cuts one outline, which is written as "x,y x,y".
@@ -7,7 +9,7 @@ fn cut_up(outline: Str) -> List<Text> {
     Point { x, y }
   })
 
-  frame.cut([points]).map(polygon => polygon.map(point => "{point.x},{point.y}").join(" "))
+  frame.cut([Line { points }]).map(as_text)
 }
 
 test "a sliver that reaches over a join shows at the opposite edge" {

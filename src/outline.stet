@@ -6,7 +6,7 @@
 //
 // An outline is smoothed whole, across any joins, and only then cut to fit the tile.
 import ./edges { Ring, blob_at, trace_rings }
-import ./geometry { Corner, Line, Offset, Point, Polygon, units_per_pixel }
+import ./geometry { PixelCorner, Line, Offset, Point, Polygon, units_per_pixel }
 import ./joins { Frame }
 import ./pattern { Pattern }
 
@@ -16,9 +16,12 @@ const max_slide = 4
 // How many edges on each side of a point are averaged to place it.
 const max_reach = 4
 
+// An island gets one edge of reach for each this many that it has.
+const island_edges_per_reach = 10
+
 // Returns true for a corner that outlines have to pass through: one where the picture ends, or one
 // where more than two edges meet.
-fn is_pinned(pattern: Pattern, corner: Corner) -> Bool {
+fn is_pinned(pattern: Pattern, corner: PixelCorner) -> Bool {
   [a, b, c, d] = corner.pixels_around()
   around = [blob_at(pattern, a), blob_at(pattern, b), blob_at(pattern, c), blob_at(pattern, d)]
   var edge_count = 0
@@ -48,9 +51,9 @@ fn reach_at(pinned: [Bool], index: Int, limit: Int) -> Int {
 fn smoothed_point(ring: Ring, index: Int, reach: Int) -> Point {
   point = midpoint(ring, index)
   var pull = Point { x: 0, y: 0 }
-  for offset in -reach..=reach {
-    weight = reach + 1 - offset.abs()
-    pull = pull.plus(midpoint(ring, index + offset).minus(point).times(weight))
+  for along in -reach..=reach {
+    weight = reach + 1 - along.abs()
+    pull = pull.plus(midpoint(ring, index + along).minus(point).times(weight))
   }
 
   is_level = ring.edges[index].heading.dy == 0
@@ -60,32 +63,25 @@ fn smoothed_point(ring: Ring, index: Int, reach: Int) -> Point {
   point.plus(if is_level { Point { x: 0, y: slide } } else { Point { x: slide, y: 0 } })
 }
 
-fn without_straight_corners(polygon: Polygon) -> Polygon {
-  var kept = Polygon()
-  for i, point in polygon {
-    step_in = point.minus(polygon[(i - 1).floor_mod(polygon.size)])
-    step_out = polygon[(i + 1) % polygon.size].minus(point)
-    if step_in.x * step_out.y != step_in.y * step_out.x { kept.push(point) }
-  }
-
-  kept
-}
-
 fn smooth(pattern: Pattern, ring: Ring) -> Line {
   pinned = ring.edges.map(edge => is_pinned(pattern, edge.start()))
 
   // A small island would shrivel if its points were averaged with those on its far side.
   is_island = ring.lap == Offset { x: 0, y: 0 } and not pinned.has(true)
-  limit = if is_island { min(max_reach, ring.edges.size / 10) } else { max_reach }
-
-  var line = Line()
-  for index, edge in ring.edges {
-    if pinned[index] { line.push(edge.start().in_units()) }
-    line.push(smoothed_point(ring, index, reach_at(pinned, index, limit)))
+  limit = if is_island {
+    min(max_reach, ring.edges.size / island_edges_per_reach)
+  } else {
+    max_reach
   }
 
-  line.push(line[0].plus(ring.lap.in_units()))
-  line
+  var points = List<Point>()
+  for index, edge in ring.edges {
+    if pinned[index] { points.push(edge.start().in_units()) }
+    points.push(smoothed_point(ring, index, reach_at(pinned, index, limit)))
+  }
+
+  points.push(points[0].plus(ring.lap.in_units()))
+  Line { points }
 }
 
 // Returns the polygons that make up each blob's outline, in units.
@@ -93,9 +89,10 @@ pub fn outlines(pattern: Pattern) -> List<List<Polygon>> {
   claim result.size == pattern.blobs.size
 
   tile = pattern.tile
-  far_corner = Corner { x: tile.size.width, y: tile.size.height }.in_units()
+  far_corner = PixelCorner { x: tile.size.width, y: tile.size.height }.in_units()
   frame = Frame { width: far_corner.x, height: far_corner.y, repeat: tile.repeat }
   trace_rings(pattern).map(rings => {
-    frame.cut(rings.map(ring => smooth(pattern, ring))).map(without_straight_corners)
+    polygons = frame.cut(rings.map(ring => smooth(pattern, ring)))
+    polygons.map(polygon => polygon.without_straight_corners())
   })
 }

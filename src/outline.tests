@@ -1,17 +1,15 @@
 import random
 import ./extent { Extent }
 import ./palette { Paint }
-import ./read_back { distance_to_side, pixel_center, winding_number }
+import ./read_back { as_text, corner_after, distance_to_side, pixel_center, winding_number }
 import ./samples { Scatter, SmallSide, paints_of, sketch }
 import ./specks
 import ./tile { Repeat, Tile }
 
-fn corners(polygon: Polygon) -> Text { polygon.map(point => "{point.x},{point.y}").join(" ") }
-
 fn twice_the_area(polygon: Polygon) -> Int {
   var sum = 0
-  for i, a in polygon {
-    b = polygon[(i + 1) % polygon.size]
+  for i, a in polygon.corners {
+    b = corner_after(polygon, i)
     sum += a.x * b.y - b.x * a.y
   }
 
@@ -19,11 +17,11 @@ fn twice_the_area(polygon: Polygon) -> Int {
 }
 
 test "a blob that fills the tile is a square" {
-  expect outlines(sketch("11 11", each(Repeat.all)))[0].map(corners) == ["0,0 20,0 20,20 0,20"]
+  expect outlines(sketch("11 11", each(Repeat.all)))[0].map(as_text) == ["0,0 20,0 20,20 0,20"]
 }
 
 test "a lone pixel is a diamond" {
-  expect outlines(sketch("000 010 000"))[1].map(corners) == ["15,10 20,15 15,20 10,15"]
+  expect outlines(sketch("000 010 000"))[1].map(as_text) == ["15,10 20,15 15,20 10,15"]
 }
 
 test "the staircase around a disc becomes a circle" {
@@ -32,13 +30,13 @@ test "the staircase around a disc becomes a circle" {
   })
 
   tile = Tile { size: Extent.square(40) }
-  for point in outlines(Pattern(tile, paint_at.map(paint => Paint(paint))))[1][0] {
+  for point in outlines(Pattern(tile, paint_at.map(paint => Paint(paint))))[1][0].corners {
     expect 146.0 < F64(point.x - 200).hypot(F64(point.y - 200)) < 152.0
   }
 }
 
 test "a lone pixel is a diamond beside a join too" {
-  expect outlines(sketch("000 100 000"))[1].map(polygon => polygon.size) == [4]
+  expect outlines(sketch("000 100 000"))[1].map(polygon => polygon.corners.size) == [4]
   expect outlines(sketch("000 100 000"))[1].sum(twice_the_area) == 100
 }
 
@@ -51,7 +49,7 @@ test "a disc that the joins cut into quarters is still a circle" {
   quarters = outlines(Pattern(Tile { size: Extent.square(40) }, paint_at))[0]
   expect quarters.size == 4
   for quarter in quarters {
-    for point in quarter {
+    for point in quarter.corners {
       (x, y) = ((point.x + 260) % 400, (point.y + 140) % 400)
       is_tile_corner = point.x % 400 == 0 and point.y % 400 == 0
       expect is_tile_corner or 146.0 < F64(x - 200).hypot(F64(y - 200)) < 152.0
@@ -104,7 +102,7 @@ fn sides_by_paint(pattern: Pattern, origin: Offset, size: Extent) -> List<List<(
   var sides = List.filled(4, List<(Point, Point)>())
   for number, polygons in outlines(pattern) {
     for polygon in polygons {
-      points = polygon.map(at => Point { x: at.x - origin.x * 10, y: at.y - origin.y * 10 })
+      points = polygon.corners.map(at => Point { x: at.x - origin.x * 10, y: at.y - origin.y * 10 })
       for i, a in points {
         b = points[(i + 1) % points.size]
         is_near = max(a.x, b.x) >= -1
@@ -179,11 +177,11 @@ test "each side is in the tile, with its own blob on its right and not on its le
 ) {
   for polygons in outlines(specks.remove_specks(scatter.pattern(), min_area)) {
     for polygon in polygons {
-      for i, a in polygon {
+      for i, a in polygon.corners {
         expect 0 <= a.x <= scatter.width * 10 and 0 <= a.y <= scatter.height * 10
 
         // This is part of the way along, and clear of any corner that touches the side.
-        b = polygon[(i + 1) % polygon.size]
+        b = corner_after(polygon, i)
         (dx, dy) = (F64(b.x - a.x), F64(b.y - a.y))
         (x, y) = (F64(a.x) + 0.4321 * dx, F64(a.y) + 0.4321 * dy)
         expect winding_number(polygons, x - dy * 1e-7, y + dx * 1e-7) == 1

@@ -1,7 +1,7 @@
 // Reads a picture back for tests, from its text down to its pixels. It shares no code with the
 // program, and expects a tag on each line.
 import ./extent { Extent }
-import ./geometry { Point }
+import ./geometry { Point, Polygon }
 import ./palette { Paint }
 
 pub fn attribute(tag: Str, name: Str) -> Str? { (try tag.cut_text(" {name}=\"").1).cut('"').0 }
@@ -14,7 +14,7 @@ pub fn paths_in(picture: Str) -> List<Str> {
 pub fn fill_of(path: Str) -> Str { attribute(path, "fill") else panic("no fill: {path}") }
 
 // Reads the polygons of one `<path>` line.
-pub fn polygons_of(path: Str) -> List<List<Point>> {
+pub fn polygons_of(path: Str) -> List<Polygon> {
   data = path.cut_text(" d=\"M").1?.strip_suffix("z\"/>") else panic("not a path: {path}")
   data.split_text("zM").map(polygon => {
     numbers =
@@ -25,16 +25,25 @@ pub fn polygons_of(path: Str) -> List<List<Point>> {
       points.push(pen)
     }
 
-    points
+    Polygon { corners: points }
   })
 }
 
+pub fn corner_after(polygon: Polygon, index: Int) -> Point {
+  polygon.corners[(index + 1) % polygon.corners.size]
+}
+
+// Writes the corners as "x,y x,y".
+pub fn as_text(polygon: Polygon) -> Text {
+  polygon.corners.map(point => "{point.x},{point.y}").join(" ")
+}
+
 // Returns how many times the polygons go clockwise around a point.
-pub fn winding_number(polygons: [List<Point>], x: F64, y: F64) -> Int {
+pub fn winding_number(polygons: [Polygon], x: F64, y: F64) -> Int {
   var turns = 0
   for polygon in polygons {
-    for i, a in polygon {
-      b = polygon[(i + 1) % polygon.size]
+    for i, a in polygon.corners {
+      b = corner_after(polygon, i)
       if (F64(a.y) < y) == (F64(b.y) < y) { continue }
       crossing = F64(a.x) + (y - F64(a.y)) * F64(b.x - a.x) / F64(b.y - a.y)
       if crossing > x { turns += (b.y - a.y).sign() }

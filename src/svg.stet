@@ -13,10 +13,11 @@ import ./pixel_size { PixelSize }
 fn path_data(polygons: [Polygon]) -> Text {
   var data = ""
   for polygon in polygons {
-    data.add("M{polygon[0].x} {polygon[0].y}l")
-    for i in 1..polygon.size {
+    corners = polygon.corners
+    data.add("M{corners[0].x} {corners[0].y}l")
+    for i in 1..corners.size {
       if i > 1 { data.push(' ') }
-      step = polygon[i].minus(polygon[i - 1])
+      step = corners[i].minus(corners[i - 1])
       data.add("{step.x} {step.y}")
     }
 

@@ -44,7 +44,7 @@ test "no background shows along an outline, at any zoom" (scatter: Scatter) {
     view = View(draw(pattern, Palette.woodland()), zoom)
     for polygons in outline.outlines(pattern) {
       for polygon in polygons {
-        expect polygon.all(corner => view.hides_background_at(corner))
+        expect polygon.corners.all(corner => view.hides_background_at(corner))
       }
     }
   }

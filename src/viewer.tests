@@ -1,13 +1,15 @@
 // A small SVG viewer for tests, which paints fills and strokes in the order that a real one does.
 // It expects a tag on each line, and panics at one that it doesn't know.
 import ./extent { Extent }
-import ./geometry { Point }
-import ./read_back { attribute, distance_to_side, pixel_center, polygons_of, winding_number }
+import ./geometry { Point, Polygon }
+import ./read_back {
+  attribute, corner_after, distance_to_side, pixel_center, polygons_of, winding_number,
+}
 
 // A fill, or a stroke that reaches this far to each side of the outline.
 type Brush = fill | stroke(F64)
 
-type Coat { polygons: List<List<Point>>, color: Text, brush: Brush, is_crisp: Bool }
+type Coat { polygons: List<Polygon>, color: Text, brush: Brush, is_crisp: Bool }
 
 // The coats of paint, from the bottom up. Lengths are in the units of the viewBox.
 pub type View { coats: List<Coat>, screen_pixel: F64 }
@@ -64,8 +66,8 @@ fn View.paint(edit self, tags: [Str], line: Int, inherited_width: F64, was_crisp
 fn Coat.covers(self, x: F64, y: F64) -> Bool {
   :stroke(reach) = @brush else return winding_number(@polygons, x, y) != 0
   for polygon in @polygons {
-    for i, corner in polygon {
-      if distance_to_side(corner, polygon[(i + 1) % polygon.size], x, y) < reach { return true }
+    for i, corner in polygon.corners {
+      if distance_to_side(corner, corner_after(polygon, i), x, y) < reach { return true }
     }
   }
 
