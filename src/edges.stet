@@ -1,8 +1,6 @@
 // Follows the edges of each blob, along the sides of its pixels.
-import ./extent { Side }
 import ./geometry { PixelCorner, Offset, Pixel }
 import ./pattern { BlobNumber, Pattern }
-import ./tile { Tile }
 
 // The corner is the one where an edge with this heading starts, on the pixel that's to its right.
 pub table Heading | dx: Int | dy: Int | corner_x: Int | corner_y: Int {
@@ -43,20 +41,8 @@ pub fn Ring.edge(self, index: Int) -> Edge {
   Edge { ..edge, pixel: edge.pixel.plus(@lap.times(laps)) }
 }
 
-// Returns the number of the tile's pixel that shows here, when copies are laid as its repeat says.
-// Returns none beyond an edge that doesn't repeat, since the picture ends there.
-fn pixel_number(tile: Tile, pixel: Pixel) -> Size? {
-  x = try wrapped(pixel.x, tile.size.width, tile.repeat.wraps_across)
-  y = try wrapped(pixel.y, tile.size.height, tile.repeat.wraps_down)
-  tile.pixel_at(x, y)
-}
-
-fn wrapped(position: Int, side: Side, wraps: Bool) -> Int? {
-  if 0 <= position < side { position } else if wraps { position.floor_mod(side) } else { none }
-}
-
 pub fn blob_at(pattern: Pattern, pixel: Pixel) -> BlobNumber? {
-  pattern.blob_at[try pixel_number(pattern.tile, pixel)]
+  pattern.blob_at[try pattern.tile.number_of(pixel)]
 }
 
 fn next_edge(pattern: Pattern, blob: BlobNumber, edge: Edge) -> Edge {
@@ -74,12 +60,12 @@ fn next_edge(pattern: Pattern, blob: BlobNumber, edge: Edge) -> Edge {
 }
 
 fn ring_from(pattern: Pattern, blob: BlobNumber, first: Edge) -> Ring {
-  start = pixel_number(pattern.tile, first.pixel)
+  start = pattern.tile.number_of(first.pixel)
   var edges = List<Edge>(), edge = first
   loop {
     edges.push(edge)
     edge = next_edge(pattern, blob, edge)
-    if edge.heading == first.heading and pixel_number(pattern.tile, edge.pixel) == start {
+    if edge.heading == first.heading and pattern.tile.number_of(edge.pixel) == start {
       return Ring { edges, lap: edge.pixel.minus(first.pixel) }
     }
   }
@@ -98,7 +84,7 @@ pub fn trace_rings(pattern: Pattern) -> List<List<Ring>> {
 
       ring = ring_from(pattern, blob, Edge { pixel, heading })
       for edge in ring.edges {
-        number = pixel_number(tile, edge.pixel) else panic("a ring stays on its blob")
+        number = tile.number_of(edge.pixel) else panic("a ring stays on its blob")
         traced_sides[number] |= edge.heading.bit()
       }
 

@@ -1,5 +1,6 @@
 // The rectangle of pixels that a pattern fills, and which of its pixels touch.
-import ./extent { Extent }
+import ./extent { Extent, Side }
+import ./geometry { Pixel }
 
 // The ways that copies of the tile are laid, which decides whether its opposite edges touch.
 pub table Repeat | word: Str | wraps_across: Bool | wraps_down: Bool {
@@ -24,7 +25,18 @@ pub data Tile { size: Extent, repeat: Repeat = :both }
 
 pub fn Tile.area(self) -> Size { @size.area() }
 
-pub fn Tile.pixel_at(self, x: Int, y: Int) -> Size { y * @size.width + x }
+// Returns the number of the tile's pixel that shows here, when copies are laid as its repeat says.
+// Returns none beyond an edge that doesn't repeat, since the picture ends there.
+pub fn Tile.number_of(self, pixel: Pixel) -> Size? {
+  x = try wrapped(pixel.x, @size.width, @repeat.wraps_across)
+  y = try wrapped(pixel.y, @size.height, @repeat.wraps_down)
+  y * @size.width + x
+}
+
+// Brings a position that's past either end back in at the other one, if the two ends touch.
+fn wrapped(position: Int, side: Side, wraps: Bool) -> Int? {
+  if 0 <= position < side { position } else if wraps { position.floor_mod(side) } else { none }
+}
 
 // Returns none at the right edge, unless that touches the left one.
 pub fn Tile.right_of(self, pixel: Size) -> Size? {
@@ -35,7 +47,7 @@ pub fn Tile.right_of(self, pixel: Size) -> Size? {
   }
 
   if (pixel + 1) % @size.width != 0 { return pixel + 1 }
-  if @repeat.wraps_across { pixel + 1 - @size.width } else { none }
+  @number_of(Pixel { x: @size.width, y: pixel / @size.width })
 }
 
 // Returns none at the bottom edge, unless that touches the top one.
@@ -46,7 +58,7 @@ pub fn Tile.below(self, pixel: Size) -> Size? {
   claim if result is some(below) { below == (pixel + @size.width) % @area() }
 
   if pixel + @size.width < @area() { return pixel + @size.width }
-  if @repeat.wraps_down { pixel + @size.width - @area() } else { none }
+  @number_of(Pixel { x: pixel % @size.width, y: @size.height })
 }
 
 // True if two pixels share a side, which may be on two of the tile's edges that touch.

@@ -26,6 +26,18 @@ test "there's no neighbour beyond an edge that touches no other" {
   expect neighbours(1, 1, :neither) == "- -"
 }
 
+test "a pixel in another copy has the number that it has in the tile, if that copy is laid" {
+  (repeat, numbers) = each(
+    (Repeat.both, "5 3 1 3"),
+    (Repeat.across, "5 3 - -"),
+    (Repeat.down, "5 - 1 -"),
+    (Repeat.neither, "5 - - -"),
+  )
+  tile = Tile { size: Extent { width: 3, height: 2 }, repeat }
+  places = [(2, 1), (-3, 1), (1, 4), (6, -1)]
+  expect places.map(((x, y)) => digit(tile.number_of(Pixel { x, y }))).join(" ") == numbers
+}
+
 test "a repeat is read from its word" {
   expect ["both", "across", "down", "none"].map(word => Repeat.read(word))
     == [:both, :across, :down, :neither]
