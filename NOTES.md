@@ -26,6 +26,8 @@ These hold for every shape, scale and repeat, and whether or not a color is name
   neighbour that was merged into.
 - The weights are met before merging, over the whole tile. Merging then moves the shares, and can
   remove a color altogether, as with `-m 20000` or `-w 30,1,30,30`. Only the report says so.
+- Weights are refused if they're too far apart for a float, as `1,1,1,1e309` are. As the lowest whole
+  numbers with their proportions, they have to add up to less than about 1.8e308.
 - With `--scale AxB`, blobs are about A/B times as wide as they're tall, and an oblong tile doesn't
   stretch them.
 - The default minimum area goes by the scale as it was given, and not as it's rounded to fit.
