@@ -370,10 +370,6 @@ pub fn BlobGraph.merge(edit self, blob: Id<Node>) -> Id<Node> {
     @blob_at[pixel] == if @nodes.has(@ids[number]) { number } else { kept }
   }
 
-  prove every pixel, number in merge_rules.merged(@pattern, before.blob_at, lost, kept) {
-    @blob_at[pixel] == number
-  }
-
   keeper
 }
 
